@@ -1,0 +1,40 @@
+// The HTTP routes through which conservators see the history. None of them changes anything.
+import json { Json }
+import server/http { Anyone, Request }
+import server/verbs { Verbs }
+import ./readings { Artwork, Humidity }
+import ./state { database, State }
+
+pub fn add_routes(edit router: http.Router<()>) {
+  router.read("GET /readings", (_: Anyone, request: Request, query: ReadingsQuery) => {
+    database.read(request, state => list_readings(state, query))
+  })
+}
+
+type PageSize = Int where 1 <= it <= 1000
+
+// The artwork isn't part of the path, where an identifier such as ".." wouldn't survive.
+data ReadingsQuery is http.Query {
+  artwork: Artwork,
+  from: Moment?,    // the earliest timestamp to include
+  before: Moment?,  // the earliest timestamp to leave out
+  limit: PageSize = 100,
+  cursor: Text = "",
+}
+
+data ShownReading { taken_at: Moment, humidity: Humidity, sensor: Text?, received_at: Moment }
+data ReadingsPage is Json { artwork: Artwork, readings: List<ShownReading>, next: Text? }
+
+// Lists one artwork's readings, with the latest timestamp first.
+fn list_readings(state: State, query: ReadingsQuery) -> ReadingsPage {
+  artwork: Text = query.artwork
+  var rows = state.readings.all().under(artwork)
+  if query.from is some(start) { rows = rows.from((artwork, start)) }
+  if query.before is some(end) { rows = rows.before((artwork, end)) }
+
+  page = rows.reversed().page(query.cursor, query.limit, ((_, taken_at, arrival), row) => {
+    ShownReading { taken_at, humidity: row.humidity, sensor: row.sensor, received_at: arrival.at }
+  })
+
+  ReadingsPage { artwork: query.artwork, readings: page.items, next: page.next }
+}

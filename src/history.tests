@@ -1,0 +1,51 @@
+import ./readings { Reading }
+import ./state { Arrival }
+
+fn minute(count: Int) -> Moment { Moment.epoch() + 1m * count }
+
+// Files the readings in this order. Each is an artwork, the minute of its timestamp and a humidity.
+fn state_with(filed: [(Artwork, Int, Humidity)]) -> State {
+  var state = State.new()
+  for number, (artwork, at, humidity) in filed {
+    arrival = Arrival { at: minute(60), connection: 1, number }
+    state.file(arrival, Reading { artwork, humidity, taken_at: minute(at), sensor: none })
+  }
+
+  state
+}
+
+fn humidities(page: ReadingsPage) -> Text {
+  page.readings.map(reading => "{reading.humidity}").join(" ")
+}
+
+const vase = ReadingsQuery { artwork: "vase", from: none, before: none }
+
+test "a history goes by the sensor's timestamps, and a tie by arrival" {
+  state = state_with([("vase", 2, 42), ("vase", 3, 44), ("vase", -1, 41), ("vase", 3, 43)])
+  expect humidities(list_readings(state, vase)) == "43.00 44.00 42.00 41.00"
+}
+
+test "a history has nothing from an artwork with a similar identifier" {
+  state = state_with([("vas", 1, 1), ("vase", 1, 2), ("vase 2", 1, 3), ("Vase", 1, 4)])
+  query = ReadingsQuery { ..vase, from: each(none, minute(0)), before: each(none, minute(9)) }
+  expect humidities(list_readings(state, query)) == "2.00"
+}
+
+test "a period includes its start and not its end" {
+  state = state_with([("vase", 1, 41), ("vase", 2, 42), ("vase", 3, 43), ("vase", 4, 44)])
+  period = ReadingsQuery { ..vase, from: minute(2), before: minute(4) }
+  expect humidities(list_readings(state, period)) == "43.00 42.00"
+
+  backward = ReadingsQuery { ..vase, from: minute(4), before: minute(2) }
+  expect humidities(list_readings(state, backward)) == ""
+}
+
+test "the next page goes on where the last one ended, even in a tie" {
+  state = state_with([("vase", 1, 41), ("vase", 1, 42), ("vase", 1, 43)])
+  first = list_readings(state, ReadingsQuery { ..vase, limit: 2 })
+  expect humidities(first) == "43.00 42.00"
+
+  cursor = first.next else panic("there's a third reading")
+  second = list_readings(state, ReadingsQuery { ..vase, limit: 2, cursor })
+  expect humidities(second) == "41.00" and second.next is none
+}

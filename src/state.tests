@@ -1,0 +1,26 @@
+const arrival = Arrival { at: Moment.epoch(), connection: 7, number: 1 }
+const reading = Reading { artwork: "vase", humidity: 45, taken_at: Moment.epoch(), sensor: none }
+
+// Returns whether the rules allow this edit, starting from a State that has one reading.
+fn is_allowed(make_edit: fn(edit State)) -> Bool {
+  var before = State {}
+  before.file(arrival, reading)
+
+  var after = copy before, tx = saved_state.fake_tx("", Moment.epoch())
+  make_edit(edit after)
+  saved_state.run_rules(before, after, edit tx)
+  tx.broken_rule is none
+}
+
+test "a reading can be added, but not changed or removed" {
+  key: ReadingKey = ("vase", reading.taken_at, arrival)
+  expect is_allowed(state => state.file(Arrival { ..arrival, number: 2 }, reading))
+  expect not is_allowed(state => state.readings.put(key, ReadingRow { humidity: 1, sensor: none }))
+  expect not is_allowed(state => state.readings.remove(key))
+}
+
+test "two messages that look alike are both filed, but one message is filed once" {
+  var state = State {}
+  for number in [1, 2, 1] { state.file(Arrival { ..arrival, number }, reading) }
+  expect state.readings.size() == 2
+}

@@ -1,6 +1,12 @@
 // A humidity reading, and what counts as a clear artwork and a believable humidity.
-import unicode
+must not panic
 
+import unicode
+import ./reasons { Reason }
+import ./structured_data { Element }
+import ./syslog { Message }
+
+const chamber_id = "chamber@32473"
 const max_artwork_size = 256
 
 // Identifiers are compared byte for byte. So one with a control character or with a space at either
@@ -23,4 +29,78 @@ pub data Reading {
   humidity: Humidity,
   taken_at: Moment,  // by the sensor's clock
   sensor: Text?,     // its host name, if it gave one
+}
+
+// Returns the reading that a message reports, or fails with the reason to set it aside.
+pub fn of_message(message: Message) -> Reading {
+  // **The right artwork.** The message names the reading's artwork, and no other.
+  claim if succeeds { says_only(message, "artwork", result.artwork) }
+  claim if succeeds { message.timestamp == some(result.taken_at) }
+
+  element = chamber_element(message)
+  artwork = only_value(element, "artwork", :no_artwork, :several_artworks)
+  Reading {
+    artwork: Artwork.of(artwork) else fail Reason.unclear_artwork,
+    humidity: parse_humidity(only_value(element, "humidity", :no_humidity, :several_humidities)),
+    taken_at: message.timestamp else fail Reason.no_timestamp,
+    sensor: message.host,
+  }
+}
+
+// Whether the message's chamber elements give `name` this value, and never another.
+spec fn says_only(message: Message, name: Str, value: Str) -> Bool {
+  says_it = any element in message.elements {
+    element.id == chamber_id and any parameter in element.parameters {
+      parameter.name == name and parameter.value == value
+    }
+  }
+
+  says_it and every element in message.elements {
+    every parameter in element.parameters {
+      if element.id == chamber_id and parameter.name == name { parameter.value == value }
+    }
+  }
+}
+
+fn chamber_element(message: Message) -> Element {
+  match message.elements.filter(element => element.id == chamber_id) {
+    [] => fail Reason.no_artwork
+    [element] => element
+    else => fail Reason.several_elements
+  }
+}
+
+fn only_value(element: Element, name: Str, if_missing: Reason, if_repeated: Reason) -> Text {
+  match element.parameters.filter(parameter => parameter.name == name) {
+    [] => fail if_missing
+    [parameter] => parameter.value
+    else => fail if_repeated
+  }
+}
+
+// A sensor that prints a float may send many places, so this rounds to two, with a half going up.
+// The range is checked first, so that 100.001 isn't rounded into it.
+fn parse_humidity(text: Str) -> Humidity {
+  (whole, after_point) = text.trim_prefix("-").cut('.')
+  fraction = after_point else "0"
+  if not is_digits(whole) or not is_digits(fraction) { fail Reason.humidity_not_a_number }
+
+  percent = whole.bytes.parse_digits_max(10, 100) else fail Reason.humidity_out_of_range
+  is_whole = fraction.bytes.all(digit => digit == '0')
+  is_below_zero = text.starts_with("-") and not (percent == 0 and is_whole)
+  if is_below_zero or (percent == 100 and not is_whole) { fail Reason.humidity_out_of_range }
+
+  hundredths = 100 * percent + 10 * digit_at(fraction, 0) + digit_at(fraction, 1)
+  Percent.units(if digit_at(fraction, 2) >= 5 { hundredths + 1 } else { hundredths })
+}
+
+fn is_digits(text: Str) -> Bool {
+  not text.is_empty() and text.bytes.all(byte => byte.is_digit())
+}
+
+// A fraction goes on with zeros after its last digit.
+fn digit_at(fraction: Str, at: Size) -> Int {
+  proved require is_digits(fraction)
+
+  if at < fraction.size { Int(fraction[at] - '0') } else { 0 }
 }

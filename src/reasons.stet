@@ -7,4 +7,13 @@ pub table Reason      | explanation: Str {
   unclosed_value      | "A value has no closing quote."
   unescaped_bracket   | "A value has a closing bracket with no backslash before it."
   value_not_utf8      | "A value isn't UTF-8."
+  several_elements | "The message has more than one chamber@32473 element."
+  no_artwork | "The message has no artwork in a chamber@32473 element."
+  several_artworks | "The message gives an artwork more than once."
+  unclear_artwork | "The artwork is empty or too long, or has a control character or a space at one end."
+  no_humidity | "The message has no humidity in a chamber@32473 element."
+  several_humidities | "The message gives a humidity more than once."
+  humidity_not_a_number | "The humidity isn't a plain decimal number, such as 48.5."
+  humidity_out_of_range | "The humidity isn't from 0 to 100 percent."
+  no_timestamp | "The sensor gave no timestamp."
 }

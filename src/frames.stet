@@ -1,0 +1,67 @@
+// Octet counting (RFC 6587, section 3.4.1): each message comes after its length and a space.
+must not panic
+
+import ./reasons { Reason }
+
+const max_message_size = 65_536
+const max_length_digits = 9
+const kept_of_long_message = 1024
+const digits = ascii_set_where(byte => byte is '0'..='9')
+
+// - With no problem, `bytes` is the message.
+// - If it's `:too_long`, `bytes` is the message's start, and the rest may not have arrived yet.
+// - If it's `:bad_length`, `bytes` ends at the first wrong byte. Nothing after that can be trusted,
+//   since there's no telling where the next message begins.
+pub data Frame {
+  bytes: [u8],
+  problem: Reason?,
+  size: Size,  // how much of the stream it takes, with its length
+}
+
+// Returns the frame that `input` begins with, or none if more has to arrive first.
+pub fn first(input: [u8]) -> Frame? {
+  // A message is never made from anything but its own bytes, all of them.
+  claim if result is some(frame) and frame.problem is none {
+    frame.size <= input.size and input[..frame.size] == framed(frame.bytes)
+  }
+
+  head = input.first_items(max_length_digits)
+  digit_count = if head.starts_with("0") { 0 } else { head.skip(0, digits) }
+  after_digits = try input.get(digit_count)
+  start = digit_count + 1
+  if after_digits != ' ' { return bad_length(input[..start]) }
+  length = input[..digit_count].parse_digits(10) else return bad_length(input[..start])
+  proof one_decimal(input[..digit_count])
+
+  is_too_long = length > max_message_size
+  kept = if is_too_long { kept_of_long_message } else { length }
+  Frame {
+    bytes: try input.slice(start, start + kept),
+    problem: if is_too_long { :too_long } else { none },
+    size: start + length,
+  }
+}
+
+fn bad_length(bytes: [u8]) -> Frame { Frame { bytes, problem: :bad_length, size: bytes.size } }
+
+// How a sensor sends a message.
+spec fn framed(message: [u8]) -> [u8] { signed_decimal(message.size) + [' '] + message }
+
+// **Split or packed.** Once there's a frame, nothing that arrives after it can change it.
+pub proof fn later_bytes_change_nothing(arrived: [u8], longer: [u8]) {
+  require arrived.is_prefix_of(longer)
+
+  claim if first(arrived) is some(frame) { first(longer) == some(frame) }
+}
+
+// A message that has all arrived is found, whatever it holds and whatever follows it.
+pub proof fn message_reads_back(input: [u8], message: [u8], rest: [u8]) {
+  require 1 <= message.size <= 65_536, input == framed(message) + rest
+
+  claim first(input) is some(frame)
+    and frame.problem is none
+    and frame.bytes == message
+    and frame.size == framed(message).size
+
+  decimal_back(message.size)
+}

@@ -9,9 +9,17 @@ pub fn add_routes(edit router: http.Router<()>) {
   router.read("GET /readings", (_: Anyone, request: Request, query: ReadingsQuery) => {
     database.read(request, state => list_readings(state, query))
   })
+
+  router.read("GET /set-aside", (_: Anyone, request: Request, query: PageQuery) => {
+    database.read(request, state => list_set_aside(state, query))
+  })
 }
 
 type PageSize = Int where 1 <= it <= 1000
+
+data PageQuery is http.Query { limit: PageSize = 100, cursor: Text = "" }
+
+// ## Readings
 
 // The artwork isn't part of the path, where an identifier such as ".." wouldn't survive.
 data ReadingsQuery is http.Query {
@@ -37,4 +45,31 @@ fn list_readings(state: State, query: ReadingsQuery) -> ReadingsPage {
   })
 
   ReadingsPage { artwork: query.artwork, readings: page.items, next: page.next }
+}
+
+// ## Messages that were set aside
+
+data ShownMessage {
+  received_at: Moment,
+  sender: Text?,
+  reason: Text,
+  explanation: Text,
+  message: Text,
+}
+
+data SetAsidePage is Json { messages: List<ShownMessage>, next: Text? }
+
+// The latest comes first.
+fn list_set_aside(state: State, query: PageQuery) -> SetAsidePage {
+  page = state.set_aside.all().reversed().page(query.cursor, query.limit, (arrival, row) => {
+    ShownMessage {
+      received_at: arrival.at,
+      sender: row.sender,
+      reason: row.reason.name,
+      explanation: row.reason.explanation,
+      message: row.bytes.utf8_lossy(),
+    }
+  })
+
+  SetAsidePage { messages: page.items, next: page.next }
 }

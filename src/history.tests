@@ -1,5 +1,5 @@
 import ./readings { Reading }
-import ./state { Arrival }
+import ./state { Arrival, SetAside }
 
 fn minute(count: Int) -> Moment { Moment.epoch() + 1m * count }
 
@@ -8,7 +8,7 @@ fn state_with(filed: [(Artwork, Int, Humidity)]) -> State {
   var state = State.new()
   for number, (artwork, at, humidity) in filed {
     arrival = Arrival { at: minute(60), connection: 1, number }
-    state.file(arrival, Reading { artwork, humidity, taken_at: minute(at), sensor: none })
+    state.record(arrival, :filed(Reading { artwork, humidity, taken_at: minute(at), sensor: none }))
   }
 
   state
@@ -48,4 +48,22 @@ test "the next page goes on where the last one ended, even in a tie" {
   cursor = first.next else panic("there's a third reading")
   second = list_readings(state, ReadingsQuery { ..vase, limit: 2, cursor })
   expect humidities(second) == "41.00" and second.next is none
+}
+
+test "what was set aside is listed latest first, with its reason" {
+  var state = State.new()
+  for number, bytes in [copy "early".bytes, ['a', 0xff]] {
+    message = SetAside { reason: :bad_header, bytes, sender: "10.0.0.4" }
+    state.record(Arrival { at: minute(number), connection: 1, number }, :set_aside(message))
+  }
+
+  page = list_set_aside(state, PageQuery {})
+  expect page.messages.map(shown => shown.message) == ["a\u{fffd}", "early"]
+  expect page.messages[1] == ShownMessage {
+    received_at: minute(0),
+    sender: "10.0.0.4",
+    reason: "bad_header",
+    explanation: "The message doesn't begin with an RFC 5424 header.",
+    message: "early",
+  }
 }

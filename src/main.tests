@@ -20,3 +20,9 @@ test "a request for a history has to name an artwork, and its period has to be r
     }
   })
 }
+
+test "nothing is set aside at first" {
+  with_server(() => {
+    expect anonymous().get("/set-aside").body == `{"messages":[]}`
+  })
+}

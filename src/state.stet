@@ -2,6 +2,7 @@
 import server/saved_state
 import server/store
 import ./readings { Artwork, Humidity, Reading }
+import ./reasons { Reason }
 
 // Tells one message from every other, even if they have the same bytes. `connection` is a random
 // id, and `number` counts that connection's messages.
@@ -12,8 +13,15 @@ pub Arrival is Ordered
 pub type ReadingKey = (Text, Moment, Arrival)
 pub data ReadingRow { humidity: Humidity, sensor: Text? }
 
+// `sender` is the address that the message came from.
+pub data SetAside { reason: Reason, bytes: List<u8>, sender: Text? }
+
+// What is to become of a message.
+pub type Outcome = filed(Reading) | set_aside(SetAside)
+
 pub type State {
   pub readonly readings: store.Table<ReadingKey, ReadingRow, store.OnDisk> = store.Table(),
+  pub readonly set_aside: store.Table<Arrival, SetAside, store.OnDisk> = store.Table(),
 }
 
 pub State is store.Tables
@@ -26,11 +34,21 @@ pub State is saved_state.Stored {
   fn rules(before: State, after: State, edit tx: saved_state.Tx) {
     readings_stay = after.readings.all_old_rows(before.readings, _ => false)
     tx.guard_rule("a filed reading is never changed or removed", readings_stay)
+
+    set_aside_stay = after.set_aside.all_old_rows(before.set_aside, _ => false)
+    tx.guard_rule("what was set aside is never changed or removed", set_aside_stay)
   }
 }
 
-// Filing the same arrival again does nothing.
-pub fn State.file(edit self, arrival: Arrival, reading: Reading) {
+// Recording the same arrival again does nothing.
+pub fn State.record(edit self, arrival: Arrival, outcome: Outcome) {
+  match outcome {
+    :filed(reading) => @file(arrival, reading)
+    :set_aside(message) => if not @set_aside.has(arrival) { @set_aside.insert(arrival, message) }
+  }
+}
+
+fn State.file(edit self, arrival: Arrival, reading: Reading) {
   key: ReadingKey = (reading.artwork, reading.taken_at, arrival)
   if @readings.has(key) { return }
   @readings.insert(key, ReadingRow { humidity: reading.humidity, sensor: reading.sensor })

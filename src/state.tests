@@ -1,10 +1,13 @@
 const arrival = Arrival { at: Moment.epoch(), connection: 7, number: 1 }
 const reading = Reading { artwork: "vase", humidity: 45, taken_at: Moment.epoch(), sensor: none }
+const junk = SetAside { reason: :bad_header, bytes: [1], sender: none }
+const junk_arrival = Arrival { ..arrival, number: 0 }
 
-// Returns whether the rules allow this edit, starting from a State that has one reading.
+// Returns whether the rules allow this edit, starting from a State that has a message of each kind.
 fn is_allowed(make_edit: fn(edit State)) -> Bool {
   var before = State {}
-  before.file(arrival, reading)
+  before.record(arrival, :filed(reading))
+  before.record(junk_arrival, :set_aside(junk))
 
   var after = copy before, tx = saved_state.fake_tx("", Moment.epoch())
   make_edit(edit after)
@@ -23,4 +26,10 @@ test "two messages that look alike are both filed, but one message is filed once
   var state = State {}
   for number in [1, 2, 1] { state.file(Arrival { ..arrival, number }, reading) }
   expect state.readings.size() == 2
+}
+
+test "a message is set aside once, and stays as it was" {
+  expect is_allowed(state => state.record(junk_arrival, :set_aside(junk)))
+  expect not is_allowed(state => state.set_aside.put(junk_arrival, SetAside { ..junk, bytes: [] }))
+  expect not is_allowed(state => state.set_aside.remove(junk_arrival))
 }

@@ -1,18 +1,35 @@
-// chamberlog --http HOST:PORT [--data DIR]
+// chamberlog --syslog HOST:PORT --http HOST:PORT [--data DIR]
 //
-// Keeps the humidity readings from conservation chambers, and shows each artwork's history.
+// Collects the humidity readings that conservation chambers send as syslog messages,
+// and shows each artwork's history.
 import cli
 import net
+import tasks
 import server/auth
 import server/http
+import server/listener
 import server/saved_state
 import server/saved_state_disk
+import ./collector
 import ./history
 import ./state { database }
 
 data Options is cli.Cli {
-  http: net.Address,  // where conservators read the history
-  data: cli.File?,    // the folder that holds it (data by default)
+  syslog: net.Address,  // where sensors connect
+  http: net.Address,    // where conservators read the history
+  data: cli.File?,      // the folder that holds it (data by default)
+}
+
+fn serve_sensors(address: net.Address) {
+  has_listened = listener.serve(
+    address.host,
+    address.port,
+    collector.options,
+    port => Console.line("syslog on {address.line_with_port(port)}"),
+    connection => collector.handle_connection(edit connection),
+    collector.on_end,
+  )
+  if not has_listened { tasks.quit(1) }
 }
 
 fn serve_history(address: net.Address) {
@@ -33,6 +50,6 @@ fn main() {
   options = cli.read<Options>("chamberlog")
   folder: Path = options.data?.path() else "data"
   with saved_state.Store = saved_state_disk.open_in(database, folder) {
-    serve_history(options.http)
+    _ = tasks.all(() => serve_sensors(options.syslog), () => serve_history(options.http))
   }
 }

@@ -1,11 +1,39 @@
 // These tests run the real main on a simulated network, disk and clock.
-import server/scenarios { anonymous }
+import server/scenarios { anonymous, close, connect_to, wait, write_bytes }
+import ./samples { framed, report }
 
 with scenarios
 
 fn with_server(scenario: fn()) {
-  scenarios.run(main, settings: ["--http", "127.0.0.1:8090"], scenario)
+  scenarios.run(
+    main,
+    settings: ["--syslog", "127.0.0.1:6601", "--http", "127.0.0.1:8090"],
+    scenario,
+  )
 }
+
+fn connect(sensor: Str) { connect_to(sensor, 6601) }
+
+// Returns whether the connection is still open afterward.
+fn send(sensor: Str, bytes: [u8]) -> Bool {
+  reply = write_bytes(sensor, bytes, 200ms)
+  expect reply.bytes() == ""
+  not reply.is_closed()
+}
+
+// One field of each item in a listing, from the earliest to the latest.
+fn column(path: Str, list: Str, field: Str) -> List<Text> {
+  reply = anonymous().get(path)
+  List.filled_by(reply.int_at("{list}.size"), i => reply.text_at("{list}.{i}.{field}")).reversed()
+}
+
+fn humidities(artwork: Str) -> List<Text> {
+  column("/readings?artwork={artwork.percent_encode()}", "readings", "humidity")
+}
+
+fn reasons() -> List<Text> { column("/set-aside", "messages", "reason") }
+
+fn kept_messages() -> List<Text> { column("/set-aside", "messages", "message") }
 
 test "an artwork with no readings has an empty history" {
   with_server(() => {
@@ -24,5 +52,104 @@ test "a request for a history has to name an artwork, and its period has to be r
 test "nothing is set aside at first" {
   with_server(() => {
     expect anonymous().get("/set-aside").body == `{"messages":[]}`
+  })
+}
+
+test "a reading is filed under its artwork, with the sensor's timestamp" {
+  with_server(() => {
+    connect("sensor")
+    header = "<134>1 2026-12-31T23:30:00.000250-01:00 case-4 hygro - -"
+    expect send("sensor", framed("{header} " + `[chamber@32473 artwork="\"A\\\]" humidity="48.5"]`))
+
+    reply = anonymous().get("/readings?artwork=%22A%5C%5D&from=2027-01-01T00:00:00Z")
+    expect reply.text_at("readings.0.taken_at") == "2027-01-01T00:30:00.000250Z"
+    expect reply.text_at("readings.0.received_at").starts_with("2027-03-01T09:")
+    expect reply.text_at("readings.0.sensor") == "case-4"
+    expect humidities(`"A\]`) == ["48.50"] and reasons() == []
+  })
+}
+
+test "messages come out the same, in pieces of any size" {
+  stream =
+    report(`é\"]`, "41") + framed("junk") + report(`é\"]`, "42") + report("vase", "101") + "1x"
+  piece_size = each(1, 2, 3, 7, 64, 100, stream.size)
+  with_server(() => {
+    connect("sensor")
+    for piece in stream.bytes.chunks(piece_size) { _ = send("sensor", piece) }
+
+    expect humidities(`é\"]`) == ["41.00", "42.00"] and humidities("vase") == []
+    expect reasons() == ["bad_header", "humidity_out_of_range", "bad_length"]
+    expect kept_messages() == ["junk", report("vase", "101").cut(' ').1 else "", "1x"]
+  })
+}
+
+test "a message that's too long is set aside, and nothing inside it is filed" {
+  inner = report("vase", "1")
+  stream = report("vase", "41") + framed(inner.repeat(2000)) + report("vase", "42")
+  piece_size = each(1000, 50_000)
+  with_server(() => {
+    connect("sensor")
+    for piece in stream.bytes.chunks(piece_size) { expect send("sensor", piece) }
+
+    expect humidities("vase") == ["41.00", "42.00"] and reasons() == ["too_long"]
+    expect kept_messages() == [inner.repeat(2000)[..1024]]
+  })
+}
+
+test "a bad length closes the connection, and the sensor can start again" {
+  with_server(() => {
+    connect("sensor")
+    expect not send("sensor", report("vase", "41") + "\n" + report("vase", "1"))
+
+    connect("sensor")
+    expect send("sensor", report("vase", "42"))
+    expect humidities("vase") == ["41.00", "42.00"] and reasons() == ["bad_length"]
+    expect column("/set-aside", "messages", "sender") == ["127.0.0.1"]
+  })
+}
+
+test "a message that's cut off is set aside, even if what came would be a reading" {
+  part = each("1", "200 " + (report("vase", "1").cut(' ').1 else ""))
+  hangs_up = each(true, false)
+  with_server(() => {
+    connect("sensor")
+    expect send("sensor", report("vase", "41") + part)
+    if hangs_up { close("sensor") }
+    wait(if hangs_up { 1s } else { 6m })
+    expect humidities("vase") == ["41.00"]
+      and reasons() == ["cut_off"]
+      and kept_messages() == [part]
+  })
+}
+
+test "a sensor that's quiet for a day keeps its connection" {
+  with_server(() => {
+    connect("sensor")
+    expect send("sensor", report("vase", "41"))
+    wait(25h, jumps: 5)
+    expect send("sensor", report("vase", "42"))
+    expect humidities("vase") == ["41.00", "42.00"]
+  })
+}
+
+test "a web page can't have its visitor's browser file a reading" {
+  with_server(() => {
+    connect("browser")
+    expect not send("browser", "POST / HTTP/1.1\r\nHost: a\r\n\r\n" + report("vase", "1"))
+    expect humidities("vase") == []
+  })
+}
+
+test "sensors that send at the same time don't get mixed up" {
+  with_server(() => {
+    _ = simulate(only: [], () => tasks.map_index(3, i => {
+      connect("sensor-{i}")
+      stream = report("shared", "50") + report("own-{i}", "4{i}")
+      for piece in stream.bytes.chunks(70) { expect send("sensor-{i}", piece) }
+    }))
+
+    wait(1s)
+    expect humidities("shared") == ["50.00", "50.00", "50.00"]
+    for i in 0..3 { expect humidities("own-{i}") == ["4{i}.00"] }
   })
 }

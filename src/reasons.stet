@@ -3,6 +3,7 @@
 pub table Reason        | explanation: Str {
   bad_length            | "The message doesn't begin with its length, so the connection was closed."
   too_long              | "The message is over 64 KiB, and only its start was kept."
+  cut_off               | "The connection ended before all of the message had arrived."
   bad_header            | "The message doesn't begin with an RFC 5424 header."
   bad_timestamp         | "The timestamp isn't a real time, written as RFC 5424 says."
   bad_structured_data   | "The structured data isn't written as RFC 5424 says."

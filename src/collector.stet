@@ -1,5 +1,7 @@
 // Handles one sensor's connection. Syslog has no replies, so nothing is ever sent on it.
+import backoff
 import net
+import tasks
 import server/listener
 import server/rules
 import ./frames { Frame }
@@ -87,11 +89,23 @@ fn discard(edit connection: listener.Connection, size: Int) {
   while left > 0 { left -= connection.read_some(left).size }
 }
 
+// A sensor can't be asked to send again, so this keeps trying, and meanwhile TCP holds its later
+// messages back. A try that failed may have been saved, but an arrival is only recorded once.
 fn save(batch: Batch) {
-  database.change(rules.no_caller(), (state, _) => {
-    for (arrival, outcome) in batch { state.record(arrival, outcome) }
-  }) catch e {
-    Log.line("lost {batch.size} messages, which couldn't be saved: {e}")
-    fail listener.EndReason.aborted
+  var retries = backoff.Backoff.new(max_attempts: Int.max_value(), max_delay: 30s)
+  loop {
+    return try_to_save(batch) catch e {
+      Log.line("couldn't save a batch of {batch.size}: {e}")
+      if retries.wait() { continue }
+      Log.line("the server is stopping, so that batch of {batch.size} may be lost")
+      fail listener.EndReason.aborted
+    }
   }
+}
+
+// A shutdown that has run out of time cancels the session, and what it holds still gets this try.
+fn try_to_save(batch: Batch) {
+  tasks.uncanceled(10s, () => database.change(rules.no_caller(), (state, _) => {
+    for (arrival, outcome) in batch { state.record(arrival, outcome) }
+  }))
 }

@@ -1,5 +1,8 @@
 // These tests run the real main on a simulated network, disk and clock.
-import server/scenarios { anonymous, close, connect_to, wait, write_bytes }
+import server/scenarios {
+  anonymous, checkpoint, close, connect_to, power_loss, send_sigterm, set_disk_fault, start, wait,
+  write_bytes,
+}
 import ./samples { framed, report }
 
 with scenarios
@@ -151,5 +154,114 @@ test "sensors that send at the same time don't get mixed up" {
     wait(1s)
     expect humidities("shared") == ["50.00", "50.00", "50.00"]
     for i in 0..3 { expect humidities("own-{i}") == ["4{i}.00"] }
+  })
+}
+
+// ## Failures
+
+test "the history survives a power failure, and goes on from there" {
+  with_server(() => {
+    connect("sensor")
+    expect send("sensor", report("vase", "41") + framed("junk"))
+    expect humidities("vase") == ["41.00"]
+
+    power_loss()
+    start([])
+    connect("sensor")
+    expect send("sensor", report("vase", "42") + report("", "1"))
+    expect humidities("vase") == ["41.00", "42.00"]
+      and reasons() == ["bad_header", "unclear_artwork"]
+  })
+}
+
+test "messages wait while the disk is full or failing, and are then saved once each" {
+  fault = each(scenarios.DiskFault.full, :error)
+  with_server(() => {
+    connect("sensor")
+    set_disk_fault(fault)
+    expect send("sensor", report("vase", "41") + framed("junk"))
+    expect send("sensor", report("vase", "42"))
+    wait(10m)
+    expect humidities("vase") == []
+
+    set_disk_fault(:ok)
+    wait(2m)
+    expect humidities("vase") == ["41.00", "42.00"] and reasons() == ["bad_header"]
+  })
+}
+
+test "a shutdown saves what has arrived, and doesn't wait for a quiet sensor" {
+  with_server(() => {
+    for sensor in ["quiet", "busy"] { connect(sensor) }
+    expect send("quiet", report("vase", "40"))
+    set_disk_fault(:slow(500ms))
+    expect send("busy", report("vase", "41"))
+    expect send("busy", report("vase", "42"))
+
+    since = checkpoint()
+    send_sigterm()
+    expect since.exit_codes() == [0] and checkpoint().at - since.at < 5000
+
+    set_disk_fault(:ok)
+    start([])
+    expect humidities("vase") == ["40.00", "41.00", "42.00"] and reasons() == []
+  })
+}
+
+test "a shutdown waits for the rest of a message, and sets it aside if that never comes" {
+  message = report("vase", "41")
+  with_server(() => {
+    for sensor in ["slow", "stalled"] {
+      connect(sensor)
+      expect send(sensor, message[..20])
+    }
+
+    _ = tasks.all(
+      () => send_sigterm(),
+      () => {
+        wait(1s)
+        send("slow", message[20..])
+      },
+    )
+
+    start([])
+    expect humidities("vase") == ["41.00"] and reasons() == ["cut_off"]
+  })
+}
+
+test "a shutdown that can't save says so" {
+  with_server(() => {
+    connect("sensor")
+    set_disk_fault(:full)
+    expect send("sensor", report("vase", "41"))
+
+    since = checkpoint()
+    send_sigterm()
+    expect since.was_logged("that batch of 1 may be lost")
+  })
+}
+
+// This runs many times, with a crash, a power failure, a full disk or a failed sync at each step.
+test "whatever fails, a reading that was seen is kept, and none is filed twice or skipped" {
+  with_server(() => {
+    connect("before")
+    expect send("before", report("vase", "40"))
+    seen = simulate(() => {
+      connect("during")
+      stream = report("vase", "41", second: 1) + framed("junk") + report("vase", "42", second: 2)
+      _ = write_bytes("during", stream, 1s)
+      reply = anonymous().get("/readings?artwork=vase")
+      reply.end is :status(200) and reply.contains("42.00")
+    })
+
+    wait(1m)
+    power_loss()
+    start([])
+
+    // A crash may lose the messages that weren't saved yet, which are always the last ones.
+    saved = "{humidities("vase").join(" ")}; {reasons().join(" ")}"
+    is_whole = saved == "40.00 41.00 42.00; bad_header"
+    is_start = saved is "40.00; " | "40.00 41.00; " | "40.00 41.00; bad_header"
+    expect is_whole or (is_start and not seen)
   })
 }

@@ -9,7 +9,7 @@ import ./reasons { Reason }
 pub data Arrival { at: Moment, connection: Int, number: Int }
 pub Arrival is Ordered
 
-// An artwork's readings sort by the sensor's timestamp, and then in the order that they arrived.
+// An artwork's readings sort by the sensor's timestamp, and then by the server's clock.
 pub type ReadingKey = (Text, Moment, Arrival)
 pub data ReadingRow { humidity: Humidity, sensor: Text? }
 

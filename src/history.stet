@@ -6,6 +6,10 @@ import ./readings { Artwork, Humidity }
 import ./state { database, State }
 
 pub fn add_routes(edit router: http.Router<()>) {
+  router.read("GET /artworks", (_: Anyone, request: Request, query: PageQuery) => {
+    database.read(request, state => list_artworks(state, query))
+  })
+
   router.read("GET /readings", (_: Anyone, request: Request, query: ReadingsQuery) => {
     database.read(request, state => list_readings(state, query))
   })
@@ -18,6 +22,19 @@ pub fn add_routes(edit router: http.Router<()>) {
 type PageSize = Int where 1 <= it <= 1000
 
 data PageQuery is http.Query { limit: PageSize = 100, cursor: Text = "" }
+
+// ## Artworks
+
+data ShownArtwork { artwork: Text, reading_count: Int }
+data ArtworksPage is Json { artworks: List<ShownArtwork>, next: Text? }
+
+fn list_artworks(state: State, query: PageQuery) -> ArtworksPage {
+  page = state.artworks.all().page(query.cursor, query.limit, (artwork, row) => {
+    ShownArtwork { artwork, reading_count: row.reading_count }
+  })
+
+  ArtworksPage { artworks: page.items, next: page.next }
+}
 
 // ## Readings
 

@@ -20,6 +20,12 @@ fn humidities(page: ReadingsPage) -> Text {
 
 const vase = ReadingsQuery { artwork: "vase", from: none, before: none }
 
+test "each artwork is listed once, with its number of readings" {
+  state = state_with([("vase", 1, 41), ("icon", 1, 42), ("vase", 2, 43)])
+  expect json.encode(list_artworks(state, PageQuery {}))
+    == `{"artworks":[{"artwork":"icon","reading_count":1},{"artwork":"vase","reading_count":2}]}`
+}
+
 test "a history goes by the sensor's timestamps, and a tie by arrival" {
   state = state_with([("vase", 2, 42), ("vase", 3, 44), ("vase", -1, 41), ("vase", 3, 43)])
   expect humidities(list_readings(state, vase)) == "43.00 44.00 42.00 41.00"

@@ -154,6 +154,7 @@ test "sensors that send at the same time don't get mixed up" {
     wait(1s)
     expect humidities("shared") == ["50.00", "50.00", "50.00"]
     for i in 0..3 { expect humidities("own-{i}") == ["4{i}.00"] }
+    expect column("/artworks", "artworks", "reading_count") == ["3", "1", "1", "1"]
   })
 }
 

@@ -12,6 +12,7 @@ pub Arrival is Ordered
 // An artwork's readings sort by the sensor's timestamp, and then by the server's clock.
 pub type ReadingKey = (Text, Moment, Arrival)
 pub data ReadingRow { humidity: Humidity, sensor: Text? }
+pub data ArtworkRow { reading_count: Int }
 
 // `sender` is the address that the message came from.
 pub data SetAside { reason: Reason, bytes: List<u8>, sender: Text? }
@@ -20,6 +21,7 @@ pub data SetAside { reason: Reason, bytes: List<u8>, sender: Text? }
 pub type Outcome = filed(Reading) | set_aside(SetAside)
 
 pub type State {
+  pub readonly artworks: store.Table<Text, ArtworkRow, store.OnDisk> = store.Table(),
   pub readonly readings: store.Table<ReadingKey, ReadingRow, store.OnDisk> = store.Table(),
   pub readonly set_aside: store.Table<Arrival, SetAside, store.OnDisk> = store.Table(),
 }
@@ -52,4 +54,7 @@ fn State.file(edit self, arrival: Arrival, reading: Reading) {
   key: ReadingKey = (reading.artwork, reading.taken_at, arrival)
   if @readings.has(key) { return }
   @readings.insert(key, ReadingRow { humidity: reading.humidity, sensor: reading.sensor })
+
+  earlier_count = @artworks.get(reading.artwork)?.reading_count else 0
+  @artworks.put(reading.artwork, ArtworkRow { reading_count: earlier_count + 1 })
 }

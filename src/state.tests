@@ -25,7 +25,7 @@ test "a reading can be added, but not changed or removed" {
 test "two messages that look alike are both filed, but one message is filed once" {
   var state = State {}
   for number in [1, 2, 1] { state.file(Arrival { ..arrival, number }, reading) }
-  expect state.readings.size() == 2
+  expect state.readings.size() == 2 and state.artworks.get("vase")?.reading_count == 2
 }
 
 test "a message is set aside once, and stays as it was" {

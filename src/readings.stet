@@ -37,6 +37,17 @@ pub fn of_message(message: Message) -> Reading {
   claim if succeeds { says_only(message, "artwork", result.artwork) }
   claim if succeeds { message.timestamp == some(result.taken_at) }
 
+  // Its humidity is the one that the message gives.
+  claim if succeeds {
+    every element in message.elements {
+      every parameter in element.parameters {
+        if element.id == chamber_id and parameter.name == "humidity" {
+          parse_humidity(parameter.value) returns humidity and humidity == result.humidity
+        }
+      }
+    }
+  }
+
   element = chamber_element(message)
   artwork = only_value(element, "artwork", :no_artwork, :several_artworks)
   Reading {

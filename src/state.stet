@@ -51,6 +51,13 @@ pub fn State.record(edit self, arrival: Arrival, outcome: Outcome) {
 }
 
 fn State.file(edit self, arrival: Arrival, reading: Reading) {
+  // **Filing.** The reading is there under its artwork and timestamp, and no other row changes.
+  spec place = (reading.artwork, reading.taken_at, arrival)
+
+  claim @readings.row(place) is some(row)
+    and ((old @readings).row(place) is not none or row.humidity == reading.humidity)
+  claim @readings.differs_only_at(old @readings, place)
+
   key: ReadingKey = (reading.artwork, reading.taken_at, arrival)
   if @readings.has(key) { return }
   @readings.insert(key, ReadingRow { humidity: reading.humidity, sensor: reading.sensor })

@@ -1,0 +1,138 @@
+#!/usr/bin/env python3
+# Checks the built server on real sockets and a real disk, with many sensors and the largest
+# messages. The test runner sets PROGRAM and PORT.
+import json
+import os
+import random
+import shutil
+import socket
+import subprocess
+import time
+import urllib.parse
+import urllib.request
+from concurrent.futures import ThreadPoolExecutor
+
+SYSLOG_PORT = int(os.environ["PORT"])
+HTTP_PORT = SYSLOG_PORT + 1
+SENSORS = 50
+READINGS_EACH = 1000
+
+opener = urllib.request.build_opener(urllib.request.ProxyHandler({}))
+
+
+def start():
+    addresses = ["--syslog", f"127.0.0.1:{SYSLOG_PORT}", "--http", f"127.0.0.1:{HTTP_PORT}"]
+    server = subprocess.Popen([os.environ["PROGRAM"], *addresses], stdout=subprocess.PIPE)
+    for _ in range(2):  # Each port has a line.
+        assert server.stdout.readline(), "the server didn't start"
+    return server
+
+
+def listing(path, name, **query):
+    items, cursor = [], ""
+    while cursor is not None:
+        parameters = urllib.parse.urlencode({**query, "limit": 1000, "cursor": cursor})
+        with opener.open(f"http://127.0.0.1:{HTTP_PORT}{path}?{parameters}") as reply:
+            page = json.load(reply)
+        items += page[name]
+        cursor = page.get("next")
+    return items
+
+
+def humidities(artwork):
+    readings = listing("/readings", "readings", artwork=artwork)
+    return [reading["humidity"] for reading in reversed(readings)]
+
+
+def framed(message):
+    return b"%d %s" % (len(message), message)
+
+
+def report(artwork, humidity, microsecond=0, size=0):
+    escaped = artwork.replace("\\", "\\\\").replace('"', '\\"').replace("]", "\\]")
+    header = f"<134>1 2027-01-06T10:00:00.{microsecond:06}Z case hygro - -"
+    message = f'{header} [chamber@32473 artwork="{escaped}" humidity="{humidity}"]'
+    return framed(message.encode().ljust(size))
+
+
+# Sends the stream in pieces of random sizes. The server closes its side once it has saved it all.
+def send(stream, largest_piece=1 << 20):
+    sizes = random.Random(len(stream))
+    with socket.create_connection(("127.0.0.1", SYSLOG_PORT), timeout=120) as sensor:
+        sensor.setsockopt(socket.IPPROTO_TCP, socket.TCP_NODELAY, 1)
+        at = 0
+        while at < len(stream):
+            size = sizes.randint(1, largest_piece)
+            sensor.sendall(stream[at : at + size])
+            at += size
+        sensor.shutdown(socket.SHUT_WR)
+        assert sensor.recv(1) == b""
+
+
+def artwork_of(sensor):
+    return f'Étude "{sensor}"] \\'
+
+
+def send_many():
+    def run_sensor(sensor):
+        reports = [report(artwork_of(sensor), n / 10, n) for n in range(READINGS_EACH)]
+        send(framed(b"junk") + b"".join(reports), largest_piece=5 + sensor**3)
+
+    with ThreadPoolExecutor(SENSORS) as pool:
+        list(pool.map(run_sensor, range(SENSORS)))
+
+
+def send_extremes():
+    longest_header = b"<134>1 2027-01-06T10:00:00Z " + b"h" * 255 + b" - - - "
+    send(
+        framed(longest_header + b"[a]" * 21_000) * 20
+        + framed(b"\0" * 65_536) * 200
+        + report("large", 1, 1, size=65_536)
+        + report("large", 2, 2, size=65_537)
+        + report("large", 3, 3, size=50_000_000)
+        + framed(b"x") * 10_000
+        + report("large", 4, 4)
+    )
+
+
+def check_history():
+    for sensor in range(SENSORS):
+        assert humidities(artwork_of(sensor)) == [n / 10 for n in range(READINGS_EACH)], sensor
+    assert humidities("large") == [1, 4]
+
+    reasons = [message["reason"] for message in listing("/set-aside", "messages")]
+    counts = {reason: reasons.count(reason) for reason in set(reasons)}
+    assert counts == {"bad_header": SENSORS + 10_200, "no_artwork": 20, "too_long": 2}, counts
+
+
+# util-linux's logger is a sender that somebody else wrote.
+def check_logger():
+    if not shutil.which("logger"):
+        return
+    if b"--octet-count" not in subprocess.run(["logger", "--help"], capture_output=True).stdout:
+        return
+
+    command = f"logger --tcp --octet-count --rfc5424 --server 127.0.0.1 --port {SYSLOG_PORT}"
+    values = ["--sd-param", r'artwork="icon [verso\]"', "--sd-param", 'humidity="48.5"']
+    subprocess.run([*command.split(), "--sd-id", "chamber@32473", *values, "hello"], check=True)
+    deadline = time.monotonic() + 30
+    while humidities("icon [verso]") != [48.5]:
+        assert time.monotonic() < deadline, "logger's reading wasn't filed"
+        time.sleep(0.05)
+
+
+server = start()
+try:
+    send_many()
+    send_extremes()
+
+    server.kill()
+    server.wait()
+    server = start()
+    check_history()
+    check_logger()
+
+    server.terminate()
+    assert server.wait(30) == 0, "the server didn't stop cleanly"
+finally:
+    server.kill()

@@ -136,10 +136,20 @@ test "a sensor that's quiet for a day keeps its connection" {
 }
 
 test "a web page can't have its visitor's browser file a reading" {
+  method = each("POST", "23")  // The second is also the length of what comes before the body.
   with_server(() => {
     connect("browser")
-    expect not send("browser", "POST / HTTP/1.1\r\nHost: a\r\n\r\n" + report("vase", "1"))
-    expect humidities("vase") == []
+    expect not send("browser", "{method} / HTTP/1.1\r\nHost: a\r\n\r\n" + report("vase", "1"))
+    expect humidities("vase") == [] and reasons() == []
+  })
+}
+
+test "a message that only mentions HTTP is filed" {
+  message = report("vase", "41").cut(' ').1 else ""
+  with_server(() => {
+    connect("sensor")
+    expect send("sensor", framed("{message} GET / HTTP/1.1\r\n"))
+    expect humidities("vase") == ["41.00"]
   })
 }
 

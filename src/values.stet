@@ -19,7 +19,6 @@ pub fn read_value(input: [u8]) -> (List<u8>, Size) {
 
   var value = List<u8>(), at = 0
   while at < input.size {
-    invariant 0 <= at <= input.size and value.size <= at
     invariant if whole is some((all, size)) {
       unquoted(input[at..]) is some((rest, rest_size))
         and all == value + rest

@@ -7,7 +7,7 @@ import server/rules
 import ./frames { Frame }
 import ./readings
 import ./reasons { Reason }
-import ./state { database, Arrival, Outcome, SetAside }
+import ./state { database, Arrival, Batch, Outcome, SetAside }
 import ./syslog
 
 const max_batch_size = 1000
@@ -28,8 +28,6 @@ fn Sender.next_arrival(edit self) -> Arrival {
   @message_count += 1
   Arrival { at: Clock.now(), connection: @connection, number: @message_count }
 }
-
-type Batch = List<(Arrival, Outcome)>
 
 pub fn handle_connection(edit connection: listener.Connection) {
   var sender = Sender {
@@ -105,7 +103,8 @@ fn save(batch: Batch) {
 
 // A shutdown that has run out of time cancels the session, and what it holds still gets this try.
 fn try_to_save(batch: Batch) {
-  tasks.uncanceled(10s, () => database.change(rules.no_caller(), (state, _) => {
-    for (arrival, outcome) in batch { state.record(arrival, outcome) }
-  }))
+  tasks.uncanceled(
+    10s,
+    () => database.change(rules.no_caller(), (state, _) => state.record_all(batch)),
+  )
 }

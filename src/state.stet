@@ -20,6 +20,9 @@ pub data SetAside { reason: Reason, bytes: List<u8>, sender: Text? }
 // What is to become of a message.
 pub type Outcome = filed(Reading) | set_aside(SetAside)
 
+// Messages that are saved together.
+pub type Batch = List<(Arrival, Outcome)>
+
 pub type State {
   pub readonly artworks: store.Table<Text, ArtworkRow, store.OnDisk> = store.Table(),
   pub readonly readings: store.Table<ReadingKey, ReadingRow, store.OnDisk> = store.Table(),
@@ -35,28 +38,87 @@ pub fn State.new() -> State { State {} }
 pub State is saved_state.Stored {
   fn rules(before: State, after: State, edit tx: saved_state.Tx) {
     readings_stay = after.readings.all_old_rows(before.readings, _ => false)
-    tx.guard_rule("a filed reading is never changed or removed", readings_stay)
+    kept_readings = tx.keeps_rule("a filed reading is never changed or removed", readings_stay)
+    proved require kept_readings
 
     set_aside_stay = after.set_aside.all_old_rows(before.set_aside, _ => false)
-    tx.guard_rule("what was set aside is never changed or removed", set_aside_stay)
+    kept_set_aside = tx.keeps_rule("what was set aside is never changed or removed", set_aside_stay)
+    proved require kept_set_aside
   }
+}
+
+pub fn State.record_all(edit self, batch: Batch) {
+  // **None is dropped.** Each message in the batch is stored as its outcome says.
+  claim every (arrival, outcome) in batch { @holds(arrival, outcome) }
+  claim @keeps_rows_of(old self)
+
+  for done, (arrival, outcome) in batch {
+    invariant every i in 0..done { @holds(batch[i].0, batch[i].1) }
+    invariant @keeps_rows_of(old self)
+
+    @record(arrival, outcome)
+  }
+}
+
+spec fn State.holds(self, arrival: Arrival, outcome: Outcome) -> Bool {
+  match outcome {
+    :filed(reading) => @readings.row((reading.artwork, reading.taken_at, arrival)) is not none
+    :set_aside(_) => @set_aside.row(arrival) is not none
+  }
+}
+
+// Whether each reading and each set-aside message that `was` has is still there, unchanged.
+spec fn State.keeps_rows_of(self, was: State) -> Bool {
+  readings_stay = every key: ReadingKey {
+    if was.readings.row(key) is some(row) { @readings.row(key) == some(row) }
+  }
+
+  set_aside_stay = every key: Arrival {
+    if was.set_aside.row(key) is some(row) { @set_aside.row(key) == some(row) }
+  }
+
+  readings_stay
+    and set_aside_stay
+    and @readings.has_same_origin(was.readings)
+    and @set_aside.has_same_origin(was.set_aside)
 }
 
 // Recording the same arrival again does nothing.
 pub fn State.record(edit self, arrival: Arrival, outcome: Outcome) {
+  // **Filed or set aside.** A message goes into one table, and the other is left alone.
+  claim if outcome is :filed(reading) {
+    @has_filed(old self, arrival, reading) and identical(@set_aside, old @set_aside)
+  }
+
+  claim if outcome is :set_aside(message) {
+    @has_set_aside(old self, arrival, message)
+      and identical(@readings, old @readings)
+      and identical(@artworks, old @artworks)
+  }
+
   match outcome {
     :filed(reading) => @file(arrival, reading)
     :set_aside(message) => if not @set_aside.has(arrival) { @set_aside.insert(arrival, message) }
   }
 }
 
+// Whether the reading is now under its artwork and timestamp, and no other has changed.
+spec fn State.has_filed(self, was: State, arrival: Arrival, reading: Reading) -> Bool {
+  key = (reading.artwork, reading.taken_at, arrival)
+  added = ReadingRow { humidity: reading.humidity, sensor: reading.sensor }
+  @readings.row(key) == some(was.readings.row(key) else added)
+    and @readings.differs_only_at(was.readings, key)
+}
+
+// Whether the message is now set aside, and no other has changed.
+spec fn State.has_set_aside(self, was: State, arrival: Arrival, message: SetAside) -> Bool {
+  @set_aside.row(arrival) == some(was.set_aside.row(arrival) else message)
+    and @set_aside.differs_only_at(was.set_aside, arrival)
+}
+
 fn State.file(edit self, arrival: Arrival, reading: Reading) {
   // **Filing.** The reading is there under its artwork and timestamp, and no other row changes.
-  spec place = (reading.artwork, reading.taken_at, arrival)
-
-  claim @readings.row(place) is some(row)
-    and ((old @readings).row(place) is not none or row.humidity == reading.humidity)
-  claim @readings.differs_only_at(old @readings, place)
+  claim @has_filed(old self, arrival, reading) and identical(@set_aside, old @set_aside)
 
   key: ReadingKey = (reading.artwork, reading.taken_at, arrival)
   if @readings.has(key) { return }

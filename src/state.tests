@@ -33,3 +33,11 @@ test "a message is set aside once, and stays as it was" {
   expect not is_allowed(state => state.set_aside.put(junk_arrival, SetAside { ..junk, bytes: [] }))
   expect not is_allowed(state => state.set_aside.remove(junk_arrival))
 }
+
+test "a batch that's saved again adds nothing" {
+  batch: Batch = [(junk_arrival, :set_aside(junk)), (arrival, :filed(reading))]
+  var state = State {}
+  for _ in 0..2 { state.record_all(batch) }
+  expect state.readings.size() == 1 and state.set_aside.size() == 1
+  expect state.artworks.get("vase")?.reading_count == 1
+}

@@ -44,17 +44,38 @@ pub State is saved_state.Stored {
     set_aside_stay = after.set_aside.all_old_rows(before.set_aside, _ => false)
     kept_set_aside = tx.keeps_rule("what was set aside is never changed or removed", set_aside_stay)
     proved require kept_set_aside
+
+    // This would cost a count on disk at each save, so it's only proved.
+    if not tx.skips_proof {
+      proved require if before.has_right_counts() { after.has_right_counts() }
+    }
   }
 }
+
+// **Counts.** An artwork is listed just if it has readings, and with the number that it has.
+pub spec fn State.has_right_counts(self) -> Bool {
+  every artwork: Text {
+    count = @readings.count_in(:under(artwork))
+    if @artworks.row(artwork) is some(row) {
+      row.reading_count == count and count > 0
+    } else {
+      count == 0
+    }
+  }
+}
+
+pub proof fn counts_start_right() { claim State.new().has_right_counts() }
 
 pub fn State.record_all(edit self, batch: Batch) {
   // **None is dropped.** Each message in the batch is stored as its outcome says.
   claim every (arrival, outcome) in batch { @holds(arrival, outcome) }
   claim @keeps_rows_of(old self)
+  claim if (old self).has_right_counts() { @has_right_counts() }
 
   for done, (arrival, outcome) in batch {
     invariant every i in 0..done { @holds(batch[i].0, batch[i].1) }
     invariant @keeps_rows_of(old self)
+    invariant if (old self).has_right_counts() { @has_right_counts() }
 
     @record(arrival, outcome)
   }
@@ -96,6 +117,8 @@ pub fn State.record(edit self, arrival: Arrival, outcome: Outcome) {
       and identical(@artworks, old @artworks)
   }
 
+  claim if (old self).has_right_counts() { @has_right_counts() }
+
   match outcome {
     :filed(reading) => @file(arrival, reading)
     :set_aside(message) => if not @set_aside.has(arrival) { @set_aside.insert(arrival, message) }
@@ -119,6 +142,7 @@ spec fn State.has_set_aside(self, was: State, arrival: Arrival, message: SetAsid
 fn State.file(edit self, arrival: Arrival, reading: Reading) {
   // **Filing.** The reading is there under its artwork and timestamp, and no other row changes.
   claim @has_filed(old self, arrival, reading) and identical(@set_aside, old @set_aside)
+  claim if (old self).has_right_counts() { @has_right_counts() }
 
   key: ReadingKey = (reading.artwork, reading.taken_at, arrival)
   if @readings.has(key) { return }

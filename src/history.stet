@@ -3,7 +3,7 @@ import json { Json }
 import server/http { Anyone, Request }
 import server/verbs { Verbs }
 import ./readings { Artwork, Humidity }
-import ./state { database, State }
+import ./state { database, Arrival, ReadingKey, State }
 
 pub fn add_routes(edit router: http.Router<()>) {
   router.read("GET /artworks", (_: Anyone, request: Request, query: PageQuery) => {
@@ -29,6 +29,13 @@ data ShownArtwork { artwork: Text, reading_count: Int }
 data ArtworksPage is Json { artworks: List<ShownArtwork>, next: Text? }
 
 fn list_artworks(state: State, query: PageQuery) -> ArtworksPage {
+  // An artwork is shown with the number of readings that it has.
+  claim if state.has_right_counts() {
+    every shown in result.artworks {
+      shown.reading_count == state.readings.count_in(:under(shown.artwork))
+    }
+  }
+
   page = state.artworks.all().page(query.cursor, query.limit, (artwork, row) => {
     ShownArtwork { artwork, reading_count: row.reading_count }
   })
@@ -52,6 +59,10 @@ data ReadingsPage is Json { artwork: Artwork, readings: List<ShownReading>, next
 
 // Lists one artwork's readings, with the latest timestamp first.
 fn list_readings(state: State, query: ReadingsQuery) -> ReadingsPage {
+  // **The right history.** All that's shown was filed under the artwork that was asked for.
+  claim result.artwork == query.artwork
+  claim every shown in result.readings { was_filed(state, query.artwork, shown) }
+
   artwork: Text = query.artwork
   var rows = state.readings.all().under(artwork)
   if query.from is some(start) { rows = rows.from((artwork, start)) }
@@ -62,6 +73,17 @@ fn list_readings(state: State, query: ReadingsQuery) -> ReadingsPage {
   })
 
   ReadingsPage { artwork: query.artwork, readings: page.items, next: page.next }
+}
+
+spec fn was_filed(state: State, artwork: Text, shown: ShownReading) -> Bool {
+  any key: ReadingKey {
+    state.readings.row(key) is some(row)
+      and key.0 == artwork
+      and key.1 == shown.taken_at
+      and key.2.at == shown.received_at
+      and row.humidity == shown.humidity
+      and row.sensor == shown.sensor
+  }
 }
 
 // ## Messages that were set aside
@@ -78,6 +100,15 @@ data SetAsidePage is Json { messages: List<ShownMessage>, next: Text? }
 
 // The latest comes first.
 fn list_set_aside(state: State, query: PageQuery) -> SetAsidePage {
+  // Each is shown with the reason that it was set aside for.
+  claim every shown in result.messages {
+    any arrival: Arrival {
+      state.set_aside.row(arrival) is some(row)
+        and shown.received_at == arrival.at
+        and shown.reason == row.reason.name
+    }
+  }
+
   page = state.set_aside.all().reversed().page(query.cursor, query.limit, (arrival, row) => {
     ShownMessage {
       received_at: arrival.at,

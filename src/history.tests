@@ -1,4 +1,4 @@
-import ./readings { Reading }
+import ./readings { Percent, Reading }
 import ./state { Arrival, SetAside }
 
 fn minute(count: Int) -> Moment { Moment.epoch() + 1m * count }
@@ -72,4 +72,63 @@ test "what was set aside is listed latest first, with its reason" {
     explanation: "The message doesn't begin with an RFC 5424 header.",
     message: "early",
   }
+}
+
+// ## Against a plain list
+
+// Some of these names begin with others.
+table Work | id: Artwork {
+  short    | "vas"
+  vase     | "vase"
+  longer   | "vase 2"
+  capital  | "Vase"
+}
+
+// With so few, there are many ties.
+table When   | minutes: Int {
+  first_year | -1_035_593_280
+  just_early | -1
+  epoch      | 0
+  just_late  | 1
+  last_year  | 4_223_371_679
+}
+
+type SmallPage = Int where 1 <= it <= 3
+type Filings = List<(Work, When)> where it.size <= 30
+
+test "the pages of a history have each reading of that artwork and period once, in order" (
+  filings: Filings,
+  work: Work,
+  from: When?,
+  before: When?,
+  limit: SmallPage,
+) {
+  // Each reading has its own humidity, which tells it from the others.
+  var filed = List<(Artwork, Int, Humidity)>(), wanted = List<(Int, Int)>()
+  for number, (each_work, when) in filings {
+    filed.push((each_work.id, when.minutes, Percent.units(number)))
+    is_too_early = from is some(start) and when.minutes < start.minutes
+    is_too_late = before is some(end) and when.minutes >= end.minutes
+    if each_work == work and not is_too_early and not is_too_late {
+      wanted.push((when.minutes, number))
+    }
+  }
+
+  state = state_with(filed)
+  var shown = List<(Moment, Int)>()
+  var query = ReadingsQuery {
+    artwork: work.id,
+    from: from.map(start => minute(start.minutes)),
+    before: before.map(end => minute(end.minutes)),
+    limit,
+  }
+
+  loop {
+    page = list_readings(state, query)
+    expect page.readings.size <= limit
+    for reading in page.readings { shown.push((reading.taken_at, reading.humidity.units)) }
+    query.cursor = page.next else break
+  }
+
+  expect shown == wanted.sorted().reversed().map(((at, number)) => (minute(at), number))
 }

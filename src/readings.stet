@@ -1,6 +1,8 @@
 // A humidity reading, and what counts as a clear artwork and a believable humidity.
 must not panic
 
+part proofs/readings
+
 import unicode
 import ./reasons { Reason }
 import ./structured_data { Element }
@@ -37,12 +39,12 @@ pub fn of_message(message: Message) -> Reading {
   claim if succeeds { says_only(message, "artwork", result.artwork) }
   claim if succeeds { message.timestamp == some(result.taken_at) }
 
-  // Its humidity is the one that the message gives.
+  // Its humidity is the number that the message gives, to the nearest hundredth.
   claim if succeeds {
     every element in message.elements {
       every parameter in element.parameters {
         if element.id == chamber_id and parameter.name == "humidity" {
-          parse_humidity(parameter.value) returns humidity and humidity == result.humidity
+          is_believable(parameter.value) and rounds_to(parameter.value, result.humidity)
         }
       }
     }
@@ -89,13 +91,57 @@ fn only_value(element: Element, name: Str, if_missing: Reason, if_repeated: Reas
   }
 }
 
+// An exact number, however many digits it has.
+pub spec data Ratio { numerator: Int, denominator: Int }
+
+// The number that a plain decimal stands for, such as 485/10 for "48.5", or none for other text.
+pub spec fn number_in(text: [u8]) -> Ratio? {
+  is_negative = text.size > 0 and text[0] == '-'
+  (whole, after_point) = (if is_negative { text[1..] } else { text }).cut('.')
+  fraction = after_point else ['0']
+  if not are_digits(whole) or not are_digits(fraction) { return none }
+
+  denominator = 10.power(fraction.size)
+  magnitude = value_of_digits(whole, 10) * denominator + value_of_digits(fraction, 10)
+  Ratio { numerator: if is_negative { -magnitude } else { magnitude }, denominator }
+}
+
+spec fn are_digits(text: [u8]) -> Bool {
+  text.size > 0 and every byte in text { '0' <= byte <= '9' }
+}
+
+// Whether the text is a plain decimal from 0 to 100.
+pub spec fn is_believable(text: [u8]) -> Bool {
+  number_in(text) is some(number) and 0 <= number.numerator <= 100 * number.denominator
+}
+
+// Whether `humidity` is the hundredth that's nearest to the text's number, with a half going up.
+pub spec fn rounds_to(text: [u8], humidity: Humidity) -> Bool {
+  number_in(text) is some(number)
+    and (2 * humidity.units - 1) * number.denominator <= 200 * number.numerator
+    and 200 * number.numerator < (2 * humidity.units + 1) * number.denominator
+}
+
 // A sensor that prints a float may send many places, so this rounds to two, with a half going up.
 // The range is checked first, so that 100.001 isn't rounded into it.
 fn parse_humidity(text: Str) -> Humidity {
+  claim succeeds == is_believable(text)
+  claim if succeeds { rounds_to(text, result) }
+  claim if fails reason {
+    reason
+      == if number_in(text) is none {
+        Reason.humidity_not_a_number
+      } else {
+        Reason.humidity_out_of_range
+      }
+  }
+
   (whole, after_point) = text.trim_prefix("-").cut('.')
   fraction = after_point else "0"
   if not is_digits(whole) or not is_digits(fraction) { fail Reason.humidity_not_a_number }
 
+  proof fraction_is_below_one(fraction)
+  proof thousandths_bound_fraction(fraction)
   percent = whole.bytes.parse_digits_max(10, 100) else fail Reason.humidity_out_of_range
   is_whole = fraction.bytes.all(digit => digit == '0')
   is_below_zero = text.starts_with("-") and not (percent == 0 and is_whole)

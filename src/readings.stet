@@ -16,6 +16,15 @@ const max_artwork_size = 256
 pub type Artwork = Text where is_clear_identifier(it)
 
 fn is_clear_identifier(text: Str) -> Bool {
+  // The claims below share this function with the code, so these say what it means for ASCII.
+  claim if text.is_ascii() {
+    result
+      == (1 <= text.size <= 256
+        and text[0] != ' '
+        and text[text.size - 1] != ' '
+        and every byte in text.bytes { ' ' <= byte <= '~' })
+  }
+
   1 <= text.size <= max_artwork_size
     and unicode.trim(text) == text
     and not text.chars.any(char => char.is_unsafe_to_print())
@@ -35,9 +44,15 @@ pub data Reading {
 
 // Returns the reading that a message reports, or fails with the reason to set it aside.
 pub fn of_message(message: Message) -> Reading {
+  // **Accepted.** A message is refused just if it isn't good, and for a fault that it does have.
+  claim succeeds == is_good(message)
+  claim if fails reason { has_fault(message, reason) }
+
   // **The right artwork.** The message names the reading's artwork, and no other.
   claim if succeeds { says_only(message, "artwork", result.artwork) }
-  claim if succeeds { message.timestamp == some(result.taken_at) }
+  claim if succeeds {
+    message.timestamp == some(result.taken_at) and message.host == result.sensor
+  }
 
   // Its humidity is the number that the message gives, to the nearest hundredth.
   claim if succeeds {
@@ -57,6 +72,44 @@ pub fn of_message(message: Message) -> Reading {
     humidity: parse_humidity(only_value(element, "humidity", :no_humidity, :several_humidities)),
     taken_at: message.timestamp else fail Reason.no_timestamp,
     sensor: message.host,
+  }
+}
+
+pub spec fn chambers(elements: [Element]) -> [Element] {
+  elements.filter(element => element.id == "chamber@32473")
+}
+
+// All the values that the chamber elements give for `name`.
+pub spec fn given(elements: [Element], name: Str) -> [Text] {
+  chambers(elements).flat_map(element => {
+    element.parameters.filter(parameter => parameter.name == name).map(parameter => parameter.value)
+  })
+}
+
+pub spec fn is_good(message: Message) -> Bool {
+  chambers(message.elements).size == 1
+    and given(message.elements, "artwork") is [artwork]
+    and is_clear_identifier(artwork)
+    and given(message.elements, "humidity") is [humidity]
+    and is_believable(humidity)
+    and message.timestamp is not none
+}
+
+pub spec fn has_fault(message: Message, reason: Reason) -> Bool {
+  artworks = given(message.elements, "artwork")
+  humidities = given(message.elements, "humidity")
+  match reason {
+    :several_elements => chambers(message.elements).size > 1
+    :no_artwork => artworks.size == 0
+    :several_artworks => artworks.size > 1
+    :unclear_artwork => artworks is [artwork] and not is_clear_identifier(artwork)
+    :no_humidity => humidities.size == 0
+    :several_humidities => humidities.size > 1
+    :humidity_not_a_number => humidities is [humidity] and number_in(humidity) is none
+    :humidity_out_of_range =>
+      humidities is [humidity] and number_in(humidity) is not none and not is_believable(humidity)
+    :no_timestamp => message.timestamp is none
+    else => false
   }
 }
 

@@ -13,9 +13,23 @@ pub spec fn escaped(value: [u8]) -> [u8] {
 pub fn read_value(input: [u8]) -> (List<u8>, Size) {
   claim if succeeds { 1 <= result.1 <= input.size and input[result.1 - 1] == '"' }
 
+  claim every meant: List<u8> {
+    if input.starts_with(escaped(meant) + ['"']) {
+      succeeds and result.0 == meant and result.1 == escaped(meant).size + 1
+    }
+  }
+
   spec whole = unquoted(input)
 
   claim if whole is some((value, size)) { succeeds and result.0 == value and result.1 == size }
+
+  prove every meant: List<u8> {
+    if input.starts_with(escaped(meant) + ['"']) {
+      whole is some((found, size)) and found == meant and size == escaped(meant).size + 1
+    }
+  } by {
+    unquoted_undoes_escaped(meant, input[escaped(meant).size + 1..])
+  }
 
   var value = List<u8>(), at = 0
   while at < input.size {

@@ -20,7 +20,112 @@ const digits = ascii_set_where(byte => byte is '0'..='9')
 // A field is none if the sender wrote "-" for it.
 pub data Message { timestamp: Moment?, host: Text?, elements: List<Element> }
 
+// ## How a sensor writes it
+
+// A message as the sensor has it. The header's fields are the bytes that it writes for them.
+pub data Draft {
+  priority: List<u8>,
+  timestamp: List<u8>,
+  host: List<u8>,
+  app: List<u8>,
+  process_id: List<u8>,
+  message_id: List<u8>,
+  elements: List<Element>,
+  free_text: List<u8>?,
+}
+
+pub spec fn Draft.written(self) -> [u8] { @written_from(0) }
+
+// What's written from one of the header's six fields on.
+spec fn Draft.written_from(self, position: Int) -> [u8] {
+  decreases 6 - position
+
+  if position < 6 { return @field(position) + " " + @written_from(position + 1) }
+  structured_data.written(@elements) + if @free_text is some(text) { " " + text } else { [] }
+}
+
+spec fn Draft.field(self, position: Int) -> [u8] {
+  match position {
+    0 => "<" + @priority + ">1"
+    1 => @timestamp
+    2 => @host
+    3 => @app
+    4 => @process_id
+    else => @message_id
+  }
+}
+
+// Whether it follows the RFC, which puts no limit on what the values and the free text hold.
+pub spec fn Draft.is_valid(self) -> Bool {
+  @priority.size <= 3
+    and @priority.parse_digits(10) is some(number)
+    and number <= 191
+    and (@timestamp == "-" or is_timestamp(@timestamp))
+    and is_field(@host)
+    and @host.size <= 255
+    and is_field(@app)
+    and @app.size <= 48
+    and is_field(@process_id)
+    and @process_id.size <= 128
+    and is_field(@message_id)
+    and @message_id.size <= 32
+    and every element in @elements { structured_data.has_valid_names(element) }
+}
+
+pub spec fn Draft.is_sent_as(self, bytes: [u8]) -> Bool { @is_valid() and bytes == @written() }
+
+// Whether `message` has what the sensor meant.
+pub spec fn Draft.is_read_as(self, message: Message) -> Bool {
+  message.elements == @elements
+    and (if message.timestamp is some(moment) {
+      stands_for(@timestamp, moment)
+    } else {
+      @timestamp == "-"
+    })
+    and (if message.host is some(host) { host == @host and host != "-" } else { @host == "-" })
+}
+
+spec fn is_field(field: [u8]) -> Bool {
+  field.size > 0 and every byte in field { '!' <= byte <= '~' }
+}
+
+// A real time, in the form that section 6.2.3 gives.
+spec fn is_timestamp(field: [u8]) -> Bool { is_in_form(field) and time.is_valid_timestamp(field) }
+
+spec fn is_in_form(field: [u8]) -> Bool {
+  offset_start = field.size - if field.last() is some('Z') { 1 } else { 6 }
+  if offset_start < 19 { return false }
+
+  fraction = field[19..offset_start]
+  offset = field[offset_start..]
+  is_between(field[..19], "0000-00-00T00:00:00", "9999-99-99T99:99:59")
+    and (fraction.size == 0
+      or (2 <= fraction.size <= 7
+        and fraction[0] == '.'
+        and every i in 1..fraction.size { '0' <= fraction[i] <= '9' }))
+    and (offset == "Z"
+      or is_between(offset, "+00:00", "+29:59")
+      or is_between(offset, "-00:00", "-29:59"))
+}
+
+spec fn is_between(bytes: [u8], lowest: [u8], highest: [u8]) -> Bool {
+  bytes.size == lowest.size == highest.size
+    and every i in 0..bytes.size { lowest[i] <= bytes[i] <= highest[i] }
+}
+
+pub spec fn stands_for(timestamp: [u8], moment: Moment) -> Bool {
+  time.parsed_timestamp(timestamp) is some((seconds, nanoseconds, _))
+    and moment.micros() == seconds * 1_000_000 + nanoseconds / 1000
+}
+
+// ## Reading it
+
 pub fn parse(input: [u8]) -> Message {
+  // **Messages.** One that follows the RFC is accepted, and read as the sensor meant it.
+  claim every draft: Draft {
+    if draft.is_sent_as(input) { succeeds and draft.is_read_as(result) }
+  }
+
   (opening, after_opening) = cut_field(input)
   if not is_priority_and_version(opening) { fail Reason.bad_header }
 
@@ -29,6 +134,11 @@ pub fn parse(input: [u8]) -> Message {
   (_, after_app) = cut_name(after_host, max_app_size)
   (_, after_process_id) = cut_name(after_app, max_process_id_size)
   (_, after_header) = cut_name(after_process_id, max_message_id_size)
+  prove every draft: Draft {
+    if draft.is_sent_as(input) {
+      after_header == draft.written_from(6) and structured_data.spells(after_header, draft.elements)
+    }
+  }
 
   Message {
     timestamp: if timestamp == "-" { none } else { parse_timestamp(timestamp) },
@@ -39,7 +149,27 @@ pub fn parse(input: [u8]) -> Message {
 
 // Returns a field of the header, and what follows the space that ends it.
 fn cut_field(input: [u8]) -> ([u8], [u8]) {
+  claim every draft: Draft {
+    every position in 0..6 {
+      if draft.is_valid() and input == draft.written_from(position) {
+        succeeds
+          and result.0 == draft.field(position)
+          and result.1 == draft.written_from(position + 1)
+      }
+    }
+  }
+
   size = input.skip(0, printable)
+  prove every draft: Draft {
+    every position in 0..6 {
+      if draft.is_valid() { is_field(draft.field(position)) }
+    }
+  }
+
+  prove every field: List<u8> {
+    if is_field(field) and input.starts_with(field + " ") { size == field.size }
+  }
+
   if size == 0 or input.get(size) is not some(' ') { fail Reason.bad_header }
   (input[..size], input[size + 1..])
 }
@@ -57,12 +187,17 @@ fn is_priority_and_version(field: [u8]) -> Bool {
 }
 
 fn parse_timestamp(field: [u8]) -> Moment {
+  claim succeeds == is_timestamp(field)
+  claim if succeeds { stands_for(field, result) }
+
   if not has_timestamp_form(field) { fail Reason.bad_timestamp }
   time.parse(field) else fail Reason.bad_timestamp
 }
 
 // `time.parse` takes more than RFC 5424 allows, such as a leap second or an offset with no colon.
 fn has_timestamp_form(field: [u8]) -> Bool {
+  claim result == is_in_form(field)
+
   var rest = strip_form(field, "9999-99-99T99:99:59") else return false
   if rest.strip_prefix(".") is some(fraction) {
     size = fraction.skip(0, digits)
@@ -76,6 +211,13 @@ fn has_timestamp_form(field: [u8]) -> Bool {
 
 // Like `strip_prefix`, but a digit in `form` stands for any digit up to that one.
 fn strip_form(input: [u8], form: Str) -> [u8]? {
+  claim (result is not none)
+    == (form.size <= input.size and every at in 0..form.size {
+      (if '0' <= form[at] <= '9' { '0' } else { form[at] }) <= input[at] <= form[at]
+    })
+
+  claim if result is some(rest) { rest == input[form.size..] }
+
   if input.size < form.size { return none }
   for at, wanted in form.bytes {
     lowest: u8 = if wanted.is_digit() { '0' } else { wanted }

@@ -4,11 +4,9 @@ import net
 import tasks
 import server/listener
 import server/rules
-import ./frames { Frame }
-import ./readings
-import ./reasons { Reason }
-import ./state { database, Arrival, Batch, Outcome, SetAside }
-import ./syslog
+import ./frames
+import ./outcomes { judge, set_aside }
+import ./state { database, Arrival, Batch }
 
 const max_batch_size = 1000
 
@@ -40,7 +38,7 @@ pub fn handle_connection(edit connection: listener.Connection) {
     var batch: Batch = [], size = 0, is_lost = false
     while not is_lost and batch.size < max_batch_size and size < connection.buffered_size() {
       frame = frames.first(connection.buffered()[size..]) else break
-      batch.push((sender.next_arrival(), judge(frame, sender)))
+      batch.push((sender.next_arrival(), judge(frame, sender.address)))
       size += frame.size
       is_lost = frame.problem is some(:bad_length)
     }
@@ -58,23 +56,12 @@ pub fn handle_connection(edit connection: listener.Connection) {
 
 pub fn on_end(_socket: net.Conn, _reason: listener.EndReason) {}
 
-fn judge(frame: Frame, sender: Sender) -> Outcome {
-  if frame.problem is some(reason) { return set_aside(reason, frame.bytes, sender) }
-  :filed(readings.of_message(syslog.parse(frame.bytes)) catch reason {
-    return set_aside(reason, frame.bytes, sender)
-  })
-}
-
-fn set_aside(reason: Reason, bytes: [u8], sender: Sender) -> Outcome {
-  :set_aside(SetAside { reason, bytes, sender: sender.address })
-}
-
 // If the connection ends first, the part of a message that came is set aside.
 fn wait_for_more(edit connection: listener.Connection, edit sender: Sender) {
   connection.mark_idle()
   connection.fill_buffer() catch end {
     if connection.buffered_size() > 0 {
-      save([(sender.next_arrival(), set_aside(:cut_off, connection.buffered(), sender))])
+      save([(sender.next_arrival(), set_aside(:cut_off, connection.buffered(), sender.address))])
     }
 
     fail end

@@ -45,7 +45,7 @@ pub data Reading {
 // Returns the reading that a message reports, or fails with the reason to set it aside.
 pub fn of_message(message: Message) -> Reading {
   // **Accepted.** A message is refused just if it isn't good, and for a fault that it does have.
-  claim succeeds == is_good(message)
+  claim succeeds == (has_reading(message.elements) and message.timestamp is not none)
   claim if fails reason { has_fault(message, reason) }
 
   // **The right artwork.** The message names the reading's artwork, and no other.
@@ -75,7 +75,7 @@ pub fn of_message(message: Message) -> Reading {
   }
 }
 
-pub spec fn chambers(elements: [Element]) -> [Element] {
+spec fn chambers(elements: [Element]) -> [Element] {
   elements.filter(element => element.id == "chamber@32473")
 }
 
@@ -86,16 +86,16 @@ pub spec fn given(elements: [Element], name: Str) -> [Text] {
   })
 }
 
-pub spec fn is_good(message: Message) -> Bool {
-  chambers(message.elements).size == 1
-    and given(message.elements, "artwork") is [artwork]
+// Whether there's one chamber element, with one clear artwork and one believable humidity.
+pub spec fn has_reading(elements: [Element]) -> Bool {
+  chambers(elements).size == 1
+    and given(elements, "artwork") is [artwork]
     and is_clear_identifier(artwork)
-    and given(message.elements, "humidity") is [humidity]
+    and given(elements, "humidity") is [humidity]
     and is_believable(humidity)
-    and message.timestamp is not none
 }
 
-pub spec fn has_fault(message: Message, reason: Reason) -> Bool {
+spec fn has_fault(message: Message, reason: Reason) -> Bool {
   artworks = given(message.elements, "artwork")
   humidities = given(message.elements, "humidity")
   match reason {
@@ -145,10 +145,10 @@ fn only_value(element: Element, name: Str, if_missing: Reason, if_repeated: Reas
 }
 
 // An exact number, however many digits it has.
-pub spec data Ratio { numerator: Int, denominator: Int }
+spec data Ratio { numerator: Int, denominator: Int }
 
 // The number that a plain decimal stands for, such as 485/10 for "48.5", or none for other text.
-pub spec fn number_in(text: [u8]) -> Ratio? {
+spec fn number_in(text: [u8]) -> Ratio? {
   is_negative = text.size > 0 and text[0] == '-'
   (whole, after_point) = (if is_negative { text[1..] } else { text }).cut('.')
   fraction = after_point else ['0']
@@ -164,7 +164,7 @@ spec fn are_digits(text: [u8]) -> Bool {
 }
 
 // Whether the text is a plain decimal from 0 to 100.
-pub spec fn is_believable(text: [u8]) -> Bool {
+spec fn is_believable(text: [u8]) -> Bool {
   number_in(text) is some(number) and 0 <= number.numerator <= 100 * number.denominator
 }
 

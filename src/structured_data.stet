@@ -105,6 +105,7 @@ pub fn parse(input: [u8]) -> List<Element> {
 // Each of these readers also returns the input that's left.
 
 fn read_element(input: [u8]) -> (Element, [u8]) {
+  claim if succeeds { result.1.size < input.size }
   claim every meant: Element {
     if has_valid_names(meant) and input.starts_with(written_element(meant)) {
       succeeds and result.0 == meant and input == written_element(meant) + result.1
@@ -143,6 +144,7 @@ fn read_element(input: [u8]) -> (Element, [u8]) {
 }
 
 fn read_parameter(input: [u8]) -> (Parameter, [u8]) {
+  claim if succeeds { result.1.size < input.size }
   claim every meant: Parameter {
     if is_name(meant.name) and input.starts_with(written_parameter(meant)) {
       succeeds and result.0 == meant and input == written_parameter(meant) + result.1
@@ -157,6 +159,7 @@ fn read_parameter(input: [u8]) -> (Parameter, [u8]) {
 }
 
 fn read_name(input: [u8]) -> (Text, [u8]) {
+  claim if succeeds { result.1.size < input.size }
   claim every meant: Text {
     if is_name(meant)
         and input.starts_with(meant)

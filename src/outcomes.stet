@@ -3,7 +3,8 @@ import ./frames { Frame }
 import ./readings { Reading, given }
 import ./reasons { Reason }
 import ./state { Outcome, SetAside }
-import ./syslog { Draft }
+import ./structured_data { Element }
+import ./syslog { Draft, after_spaces }
 
 // `sender` is the address that the frame came from.
 pub fn judge(frame: Frame, sender: Text?) -> Outcome {
@@ -12,7 +13,15 @@ pub fn judge(frame: Frame, sender: Text?) -> Outcome {
   claim every draft: Draft {
     if frame.problem is none and draft.is_sent_as(frame.bytes) {
       (result is :filed(_)) == is_good(draft)
-        and if result is :filed(reading) { reports(draft, reading) }
+        and if result is :filed(reading) { reports(draft.elements, draft.timestamp, reading) }
+    }
+  }
+
+  // Whatever the bytes are, nothing is filed that they don't say. This ignores backslashes.
+  claim if result is :filed(reading) {
+    any elements: List<Element> {
+      structured_data.loosely_spells(after_spaces(frame.bytes, 6), elements)
+        and reports(elements, after_spaces(frame.bytes, 1).cut(' ').0, reading)
     }
   }
 
@@ -38,11 +47,11 @@ spec fn is_good(draft: Draft) -> Bool {
   readings.has_reading(draft.elements) and draft.timestamp != "-"
 }
 
-// Whether the reading has the draft's one artwork, its one humidity and its timestamp.
-spec fn reports(draft: Draft, reading: Reading) -> Bool {
-  given(draft.elements, "artwork") is [artwork]
+// Whether the reading has the elements' one artwork and one humidity, and this timestamp.
+spec fn reports(elements: [Element], timestamp: [u8], reading: Reading) -> Bool {
+  given(elements, "artwork") is [artwork]
     and artwork == reading.artwork
-    and given(draft.elements, "humidity") is [humidity]
+    and given(elements, "humidity") is [humidity]
     and readings.rounds_to(humidity, reading.humidity)
-    and syslog.stands_for(draft.timestamp, reading.taken_at)
+    and syslog.stands_for(timestamp, reading.taken_at)
 }

@@ -4,7 +4,7 @@ must not panic
 part proofs/structured_data
 
 import ./reasons { Reason }
-import ./values
+import ./values { bare }
 
 const max_name_size = 32
 const name_bytes = ascii_set_where(byte => byte is '!'..='~' and byte is not '=' | ']' | '"')
@@ -42,6 +42,12 @@ pub spec fn spells(input: [u8], elements: [Element]) -> Bool {
     and input.get(written(elements).size) is none | some(' ')
 }
 
+// The same, but apart from any backslashes.
+pub spec fn loosely_spells(input: [u8], elements: [Element]) -> Bool {
+  bare(input).starts_with(bare(written(elements)))
+    and bare(input).get(bare(written(elements)).size) is none | some(' ')
+}
+
 // ## Reading it
 
 // Parses the structured data that `input` begins with. Free text may follow it after a space, and
@@ -51,6 +57,9 @@ pub fn parse(input: [u8]) -> List<Element> {
   claim every meant: List<Element> {
     if spells(input, meant) { succeeds and result == meant }
   }
+
+  // In any input at all, nothing is skipped or made up.
+  claim if succeeds { loosely_spells(input, result) }
 
   prove every meant: List<Element> {
     if spells(input, meant) { input.starts_with("-") == (meant.size == 0) }
@@ -63,6 +72,7 @@ pub fn parse(input: [u8]) -> List<Element> {
     rest = input[1..]
   } else {
     loop {
+      invariant bare(input) == bare(elements.flat_map(written_element)) + bare(rest)
       invariant every meant: List<Element> {
         if spells(input, meant) {
           elements.size < meant.size
@@ -98,6 +108,7 @@ pub fn parse(input: [u8]) -> List<Element> {
     if spells(input, meant) { elements == meant and rest == input[written(meant).size..] }
   }
 
+  prove bare(input) == bare(written(elements)) + bare(rest)
   if not rest.is_empty() and not rest.starts_with(" ") { fail Reason.bad_structured_data }
   elements
 }
@@ -106,6 +117,10 @@ pub fn parse(input: [u8]) -> List<Element> {
 
 fn read_element(input: [u8]) -> (Element, [u8]) {
   claim if succeeds { result.1.size < input.size }
+  claim if succeeds {
+    bare(input) == bare(written_element(result.0)) + bare(result.1)
+  }
+
   claim every meant: Element {
     if has_valid_names(meant) and input.starts_with(written_element(meant)) {
       succeeds and result.0 == meant and input == written_element(meant) + result.1
@@ -123,6 +138,8 @@ fn read_element(input: [u8]) -> (Element, [u8]) {
   (id, after_id) = read_name(skip_mark(input, "["))
   var parameters = List<Parameter>(), rest = after_id
   while rest.starts_with(" ") {
+    invariant bare(input)
+      == bare("[" + id) + bare(parameters.flat_map(written_parameter)) + bare(rest)
     invariant every meant: Element {
       if has_valid_names(meant) and input.starts_with(written_element(meant)) {
         id == meant.id
@@ -135,9 +152,36 @@ fn read_element(input: [u8]) -> (Element, [u8]) {
       }
     }
 
+    prove every meant: Element {
+      if has_valid_names(meant) and input.starts_with(written_element(meant)) {
+        parameters.size < meant.parameters.size
+          and rest
+            == written_parameter(meant.parameters[parameters.size])
+              + meant.parameters[parameters.size + 1..].flat_map(written_parameter)
+              + "]"
+              + input[written_element(meant).size..]
+      }
+    } by {
+      next_parameter(meant.parameters, parameters.size)
+    }
+
     (parameter, after) = read_parameter(rest)
+    prove every meant: Element {
+      if has_valid_names(meant) and input.starts_with(written_element(meant)) {
+        parameter == meant.parameters[parameters.size]
+      }
+    }
+
     parameters.push(parameter)
     rest = after
+  }
+
+  prove every meant: Element {
+    if has_valid_names(meant) and input.starts_with(written_element(meant)) {
+      parameters.size == meant.parameters.size
+    }
+  } by {
+    next_parameter(meant.parameters, parameters.size)
   }
 
   (Element { id, parameters }, skip_mark(rest, "]"))
@@ -145,6 +189,10 @@ fn read_element(input: [u8]) -> (Element, [u8]) {
 
 fn read_parameter(input: [u8]) -> (Parameter, [u8]) {
   claim if succeeds { result.1.size < input.size }
+  claim if succeeds {
+    bare(input) == bare(written_parameter(result.0)) + bare(result.1)
+  }
+
   claim every meant: Parameter {
     if is_name(meant.name) and input.starts_with(written_parameter(meant)) {
       succeeds and result.0 == meant and input == written_parameter(meant) + result.1
@@ -155,11 +203,13 @@ fn read_parameter(input: [u8]) -> (Parameter, [u8]) {
   quoted = skip_mark(after_name, `="`)
   (bytes, size) = values.read_value(quoted)
   value = bytes.into_text() else fail Reason.value_not_utf8
+  proof values.escaping_adds_only_backslashes(value)
+  prove input == " " + name + `="` + quoted[..size] + quoted[size..]
   (Parameter { name, value }, quoted[size..])
 }
 
 fn read_name(input: [u8]) -> (Text, [u8]) {
-  claim if succeeds { result.1.size < input.size }
+  claim if succeeds { is_name(result.0) and input == result.0 + result.1 }
   claim every meant: Text {
     if is_name(meant)
         and input.starts_with(meant)

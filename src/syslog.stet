@@ -118,12 +118,26 @@ pub spec fn stands_for(timestamp: [u8], moment: Moment) -> Bool {
     and moment.micros() == seconds * 1_000_000 + nanoseconds / 1000
 }
 
+// What follows that many spaces. The timestamp comes after one, and the structured data after six.
+pub spec fn after_spaces(bytes: [u8], count: Int) -> [u8] {
+  if count <= 0 { bytes } else { after_spaces(bytes, count - 1).cut(' ').1 else [] }
+}
+
 // ## Reading it
 
 pub fn parse(input: [u8]) -> Message {
   // **Messages.** One that follows the RFC is accepted, and read as the sensor meant it.
   claim every draft: Draft {
     if draft.is_sent_as(input) { succeeds and draft.is_read_as(result) }
+  }
+
+  // In any input at all, the timestamp and the elements come from their own places.
+  claim if succeeds and result.timestamp is some(moment) {
+    stands_for(after_spaces(input, 1).cut(' ').0, moment)
+  }
+
+  claim if succeeds {
+    structured_data.loosely_spells(after_spaces(input, 6), result.elements)
   }
 
   (opening, after_opening) = cut_field(input)
@@ -134,6 +148,9 @@ pub fn parse(input: [u8]) -> Message {
   (_, after_app) = cut_name(after_host, max_app_size)
   (_, after_process_id) = cut_name(after_app, max_process_id_size)
   (_, after_header) = cut_name(after_process_id, max_message_id_size)
+  prove after_spaces(input, 1) == after_opening and after_spaces(input, 2) == after_timestamp
+  prove after_spaces(input, 3) == after_host and after_spaces(input, 4) == after_app
+  prove after_spaces(input, 5) == after_process_id and after_spaces(input, 6) == after_header
   prove every draft: Draft {
     if draft.is_sent_as(input) {
       after_header == draft.written_from(6) and structured_data.spells(after_header, draft.elements)
@@ -149,6 +166,7 @@ pub fn parse(input: [u8]) -> Message {
 
 // Returns a field of the header, and what follows the space that ends it.
 fn cut_field(input: [u8]) -> ([u8], [u8]) {
+  claim if succeeds { input.cut(' ') == (result.0, some(result.1)) }
   claim every draft: Draft {
     every position in 0..6 {
       if draft.is_valid() and input == draft.written_from(position) {

@@ -8,10 +8,15 @@ pub spec fn escaped(value: [u8]) -> [u8] {
   value.flat_map(byte => if byte is '"' | '\\' | ']' { ['\\', byte] } else { [byte] })
 }
 
+// A sensor needn't escape every backslash, so a value may have several spellings. They're the same
+// without their backslashes.
+pub spec fn bare(bytes: [u8]) -> [u8] { bytes.filter(byte => byte != '\\') }
+
 // Reads the value that `input` begins with, just after its opening quote. Returns the value without
 // its escapes, and the position after its closing quote.
 pub fn read_value(input: [u8]) -> (List<u8>, Size) {
   claim if succeeds { 1 <= result.1 <= input.size and input[result.1 - 1] == '"' }
+  claim if succeeds { bare(input[..result.1]) == bare(result.0) + ['"'] }
 
   claim every meant: List<u8> {
     if input.starts_with(escaped(meant) + ['"']) {
@@ -33,6 +38,7 @@ pub fn read_value(input: [u8]) -> (List<u8>, Size) {
 
   var value = List<u8>(), at = 0
   while at < input.size {
+    invariant at <= input.size and bare(input[..at]) == bare(value)
     invariant if whole is some((all, size)) {
       unquoted(input[at..]) is some((rest, rest_size))
         and all == value + rest
@@ -62,6 +68,15 @@ pub proof fn value_reads_back(input: [u8], value: [u8], rest: [u8]) {
     and size == escaped(value).size + 1
 
   unquoted_undoes_escaped(value, rest)
+}
+
+pub proof fn escaping_adds_only_backslashes(value: [u8]) {
+  claim bare(escaped(value)) == bare(value)
+
+  if value.size > 0 {
+    prove escaped(value) == escaped(value[..1]) + escaped(value[1..])
+    escaping_adds_only_backslashes(value[1..])
+  }
 }
 
 // The value that `input` begins with, and how many bytes it takes with its closing quote.

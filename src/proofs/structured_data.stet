@@ -10,10 +10,19 @@ proof fn id_comes_first(input: [u8], element: Element) {
 
   claim input[1..].starts_with(element.id) and input[1..].get(element.id.size) is some(' ' | ']')
 
-  spec parameters = element.parameters
-  if parameters.size > 0 {
-    prove parameters.flat_map(written_parameter)
-      == written_parameter(parameters[0]) + parameters[1..].flat_map(written_parameter)
-    prove written_parameter(parameters[0]).starts_with(" ")
+  next_parameter(element.parameters, 0)
+}
+
+proof fn next_parameter(parameters: [Parameter], at: Int) {
+  require 0 <= at <= parameters.size
+
+  spec left = parameters[at..].flat_map(written_parameter)
+
+  claim if at < parameters.size {
+    left == written_parameter(parameters[at]) + parameters[at + 1..].flat_map(written_parameter)
   }
+
+  claim left.starts_with(" ") == (at < parameters.size)
+
+  if at < parameters.size { prove written_parameter(parameters[at]).starts_with(" ") }
 }

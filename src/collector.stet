@@ -7,6 +7,7 @@ import server/rules
 import ./frames
 import ./outcomes { judge, set_aside }
 import ./state { database, Arrival, Batch }
+import ./streams
 
 const max_batch_size = 1000
 

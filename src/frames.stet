@@ -25,8 +25,11 @@ pub fn first(input: [u8]) -> Frame? {
     frame.size <= input.size and input[..frame.size] == framed(frame.bytes)
   }
 
+  claim result == leading_frame(input)
+
   head = input.first_items(max_length_digits)
   digit_count = if head.starts_with("0") { 0 } else { head.skip(0, digits) }
+  prove length_digits(input) == digit_count
   after_digits = try input.get(digit_count)
   start = digit_count + 1
   if after_digits != ' ' { return bad_length(input[..start]) }
@@ -44,8 +47,29 @@ pub fn first(input: [u8]) -> Frame? {
 
 fn bad_length(bytes: [u8]) -> Frame { Frame { bytes, problem: :bad_length, size: bytes.size } }
 
+// What `first` finds, for a stream of any size.
+pub spec fn leading_frame(stream: [u8]) -> Frame? {
+  digit_count = length_digits(stream)
+  start = digit_count + 1
+  if stream.size < start { return none }
+  if digit_count == 0 or stream[digit_count] != ' ' {
+    return Frame { bytes: stream[..start], problem: :bad_length, size: start }
+  }
+
+  length = value_of_digits(stream[..digit_count], 10)
+  problem: Reason? = if length > 65_536 { :too_long } else { none }
+  kept = if problem is none { length } else { 1024 }
+  if stream.size < start + kept { return none }
+  Frame { bytes: stream[start..start + kept], problem, size: start + length }
+}
+
+// How many of the stream's first bytes may be a length.
+spec fn length_digits(stream: [u8]) -> Int {
+  if stream.starts_with("0") { 0 } else { min(stream.skip(0, ascii_set("0123456789")), 9) }
+}
+
 // How a sensor sends a message.
-spec fn framed(message: [u8]) -> [u8] { signed_decimal(message.size) + [' '] + message }
+pub spec fn framed(message: [u8]) -> [u8] { signed_decimal(message.size) + [' '] + message }
 
 // **Split or packed.** Once there's a frame, nothing that arrives after it can change it.
 pub proof fn later_bytes_change_nothing(arrived: [u8], longer: [u8]) {

@@ -7,7 +7,7 @@ import server/rules
 import ./frames
 import ./outcomes { judge, set_aside }
 import ./state { database, Arrival, Batch }
-import ./streams
+import ./streams { end_of_frames, frame_after }
 
 const max_batch_size = 1000
 
@@ -21,38 +21,135 @@ pub const options: listener.Options = listener.Options {
   memory_per_connection: 512 << 10,
 }
 
-type Sender { address: Text?, connection: Int, message_count: Int = 0 }
+// `saved_count` is how many of the connection's messages have been saved.
+type Sender { address: Text?, connection: Int, saved_count: Size = 0 }
 
-fn Sender.next_arrival(edit self) -> Arrival {
-  @message_count += 1
-  Arrival { at: Clock.now(), connection: @connection, number: @message_count }
+// The arrival of a message that has `place` others before it in its batch.
+fn Sender.arrival(self, place: Size) -> Arrival {
+  Arrival { at: Clock.now(), connection: @connection, number: @saved_count + place + 1 }
 }
 
 pub fn handle_connection(edit connection: listener.Connection) {
+  // A new connection hasn't been read from. The listener has no claim of that, so it's assumed.
+  spec is_new = (old connection).has_lost_nothing() and old connection.consumed.size == 0
+
+  // **The same, however it's cut.** What's saved is always the outcomes of the stream's next
+  // frames, so none is skipped or repeated. The exception is the part of one that was cut off.
+  claim before Sender.save(sender, batch, source) {
+    if is_new {
+      sender.is_next(batch, source.received)
+        or (listener.Connection.fill_buffer failed _ and is_cut_off(batch))
+    }
+  }
+
+  // **None is held back.** It only waits for a frame once all the earlier ones are saved.
+  claim before wait_for_more(source, sender) {
+    if is_new { frame_after(source.received, sender.saved_count) is none }
+  }
+
+  // **Later messages.** It only ends after a bad length, or if it can't read or save.
+  claim if fails {
+    listener.Connection.fill_buffer failed _
+      or listener.Connection.read_some failed _
+      or Sender.save failed _
+  }
+
+  claim if is_new and succeeds {
+    any count: Size {
+      frame_after(connection.received, count)?.problem == some(:bad_length)
+    }
+  }
+
   var sender = Sender {
     address: connection.address().map(address => "{address}"),
     connection: Random.below(Int.max_value()),
   }
 
   loop {
-    // The messages that have already arrived are saved together, before any wait for more.
-    var batch: Batch = [], size = 0, is_lost = false
-    while not is_lost and batch.size < max_batch_size and size < connection.buffered_size() {
-      frame = frames.first(connection.buffered()[size..]) else break
-      batch.push((sender.next_arrival(), judge(frame, sender.address)))
-      size += frame.size
-      is_lost = frame.problem is some(:bad_length)
-    }
+    invariant if is_new { sender.is_in_step(connection) }
 
+    (batch, size) = sender.next_batch(connection)
     if batch.is_empty() {
+      spec earlier = connection.received
       wait_for_more(edit connection, edit sender)
+      prove if is_new { sender.is_in_step(connection) } by {
+        streams.cuts_change_nothing(earlier, connection.received, sender.saved_count)
+      }
+
       continue
     }
 
-    save(batch)
-    if is_lost { return }
-    discard(edit connection, size)
+    sender.save(batch, connection)
+    spec earlier = connection.received
+    discard(edit connection, size else return)
+    prove if is_new { sender.is_in_step(connection) } by {
+      streams.cuts_change_nothing(earlier, connection.received, sender.saved_count)
+    }
   }
+}
+
+// Whether just the frames that were saved have been taken from the connection.
+spec fn Sender.is_in_step(self, connection: listener.Connection) -> Bool {
+  connection.has_lost_nothing()
+    and end_of_frames(connection.received, @saved_count) == some(connection.consumed.size)
+}
+
+// Whether `batch` is the outcomes of the frames after those that were saved, each with its number.
+spec fn Sender.is_next(self, batch: Batch, stream: [u8]) -> Bool {
+  every place in 0..batch.size {
+    batch[place].0.connection == @connection
+      and batch[place].0.number == @saved_count + place + 1
+      and frame_after(stream, @saved_count + place) is some(frame)
+      and batch[place].1 == judge(frame, @address)
+  }
+}
+
+spec fn is_cut_off(batch: Batch) -> Bool {
+  batch is [(_, :set_aside(message))] and message.reason == :cut_off
+}
+
+// The messages that have already arrived are saved together, before any wait for more. This returns
+// them, and how much of the stream they take, or none if the last has a bad length.
+fn Sender.next_batch(self, connection: listener.Connection) -> (Batch, Size?) {
+  spec stream = connection.received
+  spec start = connection.consumed.size
+  spec is_in_step = @is_in_step(connection)
+  spec count = @saved_count + result.0.size
+
+  claim if is_in_step { @is_next(result.0, stream) }
+  claim if is_in_step {
+    result.0.is_empty() == (frame_after(stream, @saved_count) is none)
+  }
+
+  claim if is_in_step and result.1 is some(size) {
+    end_of_frames(stream, count) == some(start + size)
+  }
+
+  claim if is_in_step and result.1 is none {
+    count > 0 and frame_after(stream, count - 1)?.problem == some(:bad_length)
+  }
+
+  var batch: Batch = [], size = 0
+  while batch.size < max_batch_size and size < connection.buffered().size {
+    invariant size >= 0 and (batch.is_empty() == (size == 0))
+    invariant if is_in_step {
+      end_of_frames(stream, @saved_count + batch.size) == some(start + size)
+    }
+
+    invariant if is_in_step { @is_next(batch, stream) }
+
+    prove if is_in_step { stream[start + size..] == connection.buffered()[size..] }
+    frame = frames.first(connection.buffered()[size..]) else break
+    prove if is_in_step {
+      frame_after(stream, @saved_count + batch.size) == some(frame)
+    }
+
+    batch.push((@arrival(batch.size), judge(frame, @address)))
+    if frame.problem is some(:bad_length) { return (batch, none) }
+    size += frame.size
+  }
+
+  (batch, size)
 }
 
 pub fn on_end(_socket: net.Conn, _reason: listener.EndReason) {}
@@ -62,7 +159,8 @@ fn wait_for_more(edit connection: listener.Connection, edit sender: Sender) {
   connection.mark_idle()
   connection.fill_buffer() catch end {
     if connection.buffered_size() > 0 {
-      save([(sender.next_arrival(), set_aside(:cut_off, connection.buffered(), sender.address))])
+      outcome = set_aside(:cut_off, connection.buffered(), sender.address)
+      sender.save([(sender.arrival(0), outcome)], connection)
     }
 
     fail end
@@ -70,22 +168,46 @@ fn wait_for_more(edit connection: listener.Connection, edit sender: Sender) {
 }
 
 // This only waits for the rest of a message that was too long.
-fn discard(edit connection: listener.Connection, size: Int) {
+fn discard(edit connection: listener.Connection, size: Size) {
+  claim if succeeds {
+    connection.consumed.size == old connection.consumed.size + size
+  }
+
+  claim if succeeds and (old connection).has_lost_nothing() {
+    connection.has_lost_nothing() and (old connection.received).is_prefix_of(connection.received)
+  }
+
   var left = size
-  while left > 0 { left -= connection.read_some(left).size }
+  while left > 0 {
+    invariant left >= 0 and connection.consumed.size + left == old connection.consumed.size + size
+    invariant if (old connection).has_lost_nothing() {
+      connection.has_lost_nothing() and (old connection.received).is_prefix_of(connection.received)
+    }
+
+    left -= connection.read_some(left).size
+  }
 }
 
 // A sensor can't be asked to send again, so this keeps trying, and meanwhile TCP holds its later
 // messages back. A try that failed may have been saved, but an arrival is only recorded once.
-fn save(batch: Batch) {
+// `_source` is only for `handle_connection`'s claim, which compares the batch with its bytes.
+fn Sender.save(edit self, batch: Batch, _source: listener.Connection) {
+  claim if succeeds { try_to_save(batch) returned _ }
+  claim if succeeds {
+    self == Sender { ..old self, saved_count: old @saved_count + batch.size }
+  }
+
   var retries = backoff.Backoff.new(max_attempts: Int.max_value(), max_delay: 30s)
   loop {
-    return try_to_save(batch) catch e {
+    try_to_save(batch) catch e {
       Log.line("couldn't save a batch of {batch.size}: {e}")
       if retries.wait() { continue }
       Log.line("the server is stopping, so that batch of {batch.size} may be lost")
       fail listener.EndReason.aborted
     }
+
+    @saved_count += batch.size
+    return
   }
 }
 

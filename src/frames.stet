@@ -33,9 +33,11 @@ pub fn first(input: [u8]) -> Frame? {
   after_digits = try input.get(digit_count)
   start = digit_count + 1
   if after_digits != ' ' { return bad_length(input[..start]) }
+  prove (input[..digit_count].parse_digits(10) is none) == (digit_count == 0)
   length = input[..digit_count].parse_digits(10) else return bad_length(input[..start])
   proof one_decimal(input[..digit_count])
 
+  prove length == value_of_digits(input[..digit_count], 10) and length <= 999_999_999
   is_too_long = length > max_message_size
   kept = if is_too_long { kept_of_long_message } else { length }
   Frame {
@@ -53,14 +55,23 @@ pub spec fn leading_frame(stream: [u8]) -> Frame? {
   start = digit_count + 1
   if stream.size < start { return none }
   if digit_count == 0 or stream[digit_count] != ' ' {
-    return Frame { bytes: stream[..start], problem: :bad_length, size: start }
+    return as_frame(stream[..start], :bad_length, start)
   }
 
   length = value_of_digits(stream[..digit_count], 10)
   problem: Reason? = if length > 65_536 { :too_long } else { none }
   kept = if problem is none { length } else { 1024 }
   if stream.size < start + kept { return none }
-  Frame { bytes: stream[start..start + kept], problem, size: start + length }
+  as_frame(stream[start..start + kept], problem, start + length)
+}
+
+// These tests always pass. They let a proof's stream be longer than any list that code can hold.
+spec fn as_frame(bytes: [u8], problem: Reason?, size: Int) -> Frame? {
+  if bytes.size <= Size.max_items() and 0 <= size <= Size.max_items() {
+    Frame { bytes, problem, size }
+  } else {
+    none
+  }
 }
 
 // How many of the stream's first bytes may be a length.

@@ -6,7 +6,7 @@ import server/listener
 import server/rules
 import ./frames
 import ./outcomes { judge, set_aside }
-import ./state { database, Arrival, Batch }
+import ./state { database, Arrival, Batch, State }
 import ./streams { end_of_frames, frame_after }
 
 const max_batch_size = 1000
@@ -192,6 +192,7 @@ fn discard(edit connection: listener.Connection, size: Size) {
 // messages back. A try that failed may have been saved, but an arrival is only recorded once.
 // `_source` is only for `handle_connection`'s claim, which compares the batch with its bytes.
 fn Sender.save(edit self, batch: Batch, _source: listener.Connection) {
+  claim before try_to_save(tried) { tried == batch }
   claim if succeeds { try_to_save(batch) returned _ }
   claim if succeeds {
     self == Sender { ..old self, saved_count: old @saved_count + batch.size }
@@ -213,6 +214,9 @@ fn Sender.save(edit self, batch: Batch, _source: listener.Connection) {
 
 // A shutdown that has run out of time cancels the session, and what it holds still gets this try.
 fn try_to_save(batch: Batch) {
+  claim before State.record_all(_, recorded) { recorded == batch }
+  claim if succeeds { State.record_all called }
+
   tasks.uncanceled(
     10s,
     () => database.change(rules.no_caller(), (state, _) => state.record_all(batch)),

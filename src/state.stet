@@ -67,13 +67,15 @@ pub spec fn State.has_right_counts(self) -> Bool {
 pub proof fn counts_start_right() { claim State.new().has_right_counts() }
 
 pub fn State.record_all(edit self, batch: Batch) {
-  // **None is dropped.** Each message in the batch is stored as its outcome says.
+  // **Never both or neither.** Each message is stored as its outcome says, and nothing else is.
   claim every (arrival, outcome) in batch { @holds(arrival, outcome) }
+  claim @adds_only(old self, batch)
   claim @keeps_rows_of(old self)
   claim if (old self).has_right_counts() { @has_right_counts() }
 
   for done, (arrival, outcome) in batch {
     invariant every i in 0..done { @holds(batch[i].0, batch[i].1) }
+    invariant @adds_only(old self, batch[..done])
     invariant @keeps_rows_of(old self)
     invariant if (old self).has_right_counts() { @has_right_counts() }
 
@@ -86,6 +88,30 @@ spec fn State.holds(self, arrival: Arrival, outcome: Outcome) -> Bool {
     :filed(reading) => @readings.row((reading.artwork, reading.taken_at, arrival)) is not none
     :set_aside(_) => @set_aside.row(arrival) is not none
   }
+}
+
+// Whether each row that `was` lacks comes from a message in the batch, with that outcome.
+spec fn State.adds_only(self, was: State, batch: [(Arrival, Outcome)]) -> Bool {
+  readings_came = every key: ReadingKey {
+    if @readings.row(key) is some(row) and was.readings.row(key) is none {
+      any (arrival, outcome) in batch {
+        outcome is :filed(reading)
+          and key == (reading.artwork, reading.taken_at, arrival)
+          and row.humidity == reading.humidity
+          and row.sensor == reading.sensor
+      }
+    }
+  }
+
+  set_aside_came = every key: Arrival {
+    if @set_aside.row(key) is some(row) and was.set_aside.row(key) is none {
+      any (arrival, outcome) in batch {
+        outcome is :set_aside(message) and key == arrival and row == message
+      }
+    }
+  }
+
+  readings_came and set_aside_came
 }
 
 // Whether each reading and each set-aside message that `was` has is still there, unchanged.

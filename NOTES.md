@@ -24,5 +24,5 @@
 - A length has one to nine digits and no leading zero, and nothing may come between messages.
 - A set-aside message is kept whole, or its first 1 KiB if it was too long. It's shown with U+FFFD for bytes that aren't UTF-8.
 - A connection is closed after 48 hours of silence, or 5 minutes in the middle of a message. The part that came is set aside.
-- A connection that begins as HTTP, TLS or STUN does is closed with nothing kept, even if that looks like a length and a message, so that a web page can't file readings. This and a bad length are the exceptions to rule 5.
+- A connection that begins as HTTP, TLS or STUN does is closed with nothing filed, even if that looks like a length and a message, so that a web page can't file readings. This and a bad length are the exceptions to rule 5. What came before it could be recognized may be set aside, depending on how it was split, which is the one exception to rule 1.
 - While the disk is full or failing, messages wait and are saved once it works again. Syslog has no acknowledgment, so a crash loses those that weren't saved yet. So does a shutdown, if it can't read and save them within about 7 seconds.

@@ -3,7 +3,7 @@ import server/scenarios {
   anonymous, checkpoint, close, connect_to, power_loss, send_sigterm, set_disk_fault, start, wait,
   write_bytes,
 }
-import ./samples { framed, report }
+import ./samples { Piece, framed, joined, report, unframed }
 
 with scenarios
 
@@ -99,6 +99,107 @@ test "a message that's too long is set aside, and nothing inside it is filed" {
   })
 }
 
+// What a sensor may send, whole.
+type Sent = reading(Bool) | too_humid | junk(List<Piece>) | looks_framed | largest | too_long
+type Ending = stays_open | cut_off | bad_length
+type Script = List<Sent> where it.size <= 6
+type Cuts = List<(u8, u8)> where it.size <= 8
+
+const tricky_artwork = `é"][chamber@32473 artwork="vase\`
+
+// A stream, and what has to come of it, worked out from the spec.
+data Expected {
+  stream: Text = "",
+  starts: List<Int> = [],
+  tricky: List<Text> = [],
+  vase: List<Text> = [],
+  set_aside: List<(Text, Text)> = [],
+}
+
+fn Expected.add(edit self, sent: Sent) {
+  // Each reading has its own humidity, and all have the same timestamp.
+  humidity = "{@starts.size}.00"
+  @starts.push(@stream.size)
+  match sent {
+    :reading(is_tricky) => {
+      @stream.add(report(if is_tricky { tricky_artwork } else { "vase" }, humidity))
+      if is_tricky { @tricky.push(humidity) } else { @vase.push(humidity) }
+    }
+    :largest => {
+      @stream.add(framed(unframed(report("vase", humidity)).pad_end(65_536)))
+      @vase.push(humidity)
+    }
+    :too_humid => @add_bad(unframed(report("vase", "101")), "humidity_out_of_range")
+    :junk(pieces) => @add_bad("?" + joined(pieces.first_items(5)), "bad_header")
+    :looks_framed => @add_bad(report("vase", "99"), "bad_header")
+    :too_long => @add_bad(report("vase", "99").repeat(1000)[..65_537], "too_long")
+  }
+}
+
+fn Expected.add_bad(edit self, message: Str, reason: Str) {
+  @stream.add(framed(message))
+  @set_aside.push((reason, message.first_bytes(1024)))
+}
+
+fn Expected.end(edit self, ending: Ending) {
+  @starts.push(@stream.size)
+  match ending {
+    :stays_open => {}
+    :cut_off => {
+      @stream.add("12 <134>1")
+      @set_aside.push(("cut_off", "12 <134>1"))
+    }
+    :bad_length => {
+      @stream.add("12x")
+      @set_aside.push(("bad_length", "12x"))
+    }
+  }
+}
+
+test "any stream comes out as it should, wherever it's cut" (
+  script: Script,
+  ending: Ending,
+  cuts: Cuts,
+) {
+  var expected = Expected {}
+  for sent in script { expected.add(sent) }
+  expected.end(ending)
+
+  // Each cut is near the start of some message, where a slip is likeliest, or in the one before.
+  stream = expected.stream.bytes
+  places = cuts.map(((message, offset)) => {
+    start = expected.starts[Int(message) % expected.starts.size]
+    (start + if offset % 2 == 0 { Int(offset) / 2 } else { -Int(offset) / 2 }).clamp(0, stream.size)
+  })
+
+  with_server(() => {
+    connect("sensor")
+    var at = 0
+    for end in places.sorted() + [stream.size] {
+      if end > at { _ = send("sensor", stream[at..end]) }
+      at = end
+    }
+
+    if ending == :cut_off { close("sensor") }
+    wait(1s)
+    expect humidities("vase") == expected.vase and humidities(tricky_artwork) == expected.tricky
+    expect reasons() == expected.set_aside.map(((reason, _)) => reason)
+    expect kept_messages() == expected.set_aside.map(((_, message)) => message)
+  })
+}
+
+test "a message that's too long is set aside once, even if the rest of it never comes" {
+  hangs_up = each(true, false)
+  with_server(() => {
+    connect("sensor")
+    expect send("sensor", "70000 " + "a".repeat(2000))
+    if hangs_up { close("sensor") }
+    wait(6m)
+    if not hangs_up { expect not send("sensor", "") }
+    expect reasons() == ["too_long"]
+  })
+}
+
 test "a bad length closes the connection, and the sensor can start again" {
   with_server(() => {
     connect("sensor")
@@ -140,6 +241,25 @@ test "a web page can't have its visitor's browser file a reading" {
   with_server(() => {
     connect("browser")
     expect not send("browser", "{method} / HTTP/1.1\r\nHost: a\r\n\r\n" + report("vase", "1"))
+    expect humidities("vase") == [] and reasons() == []
+  })
+}
+
+test "a request that comes in pieces files nothing, though its start may be set aside" {
+  request = "POST / HTTP/1.1\r\nHost: a\r\n\r\n" + report("vase", "1")
+  with_server(() => {
+    connect("browser")
+    expect not send("browser", request[..4])
+    expect humidities("vase") == [] and reasons() == ["bad_length"]
+  })
+}
+
+test "a request whose first line is a frame files nothing, wherever it's cut" {
+  request = "23 / HTTP/1.1\r\nHost: a\r\n\r\n" + report("vase", "1")
+  cut = each(1..30)
+  with_server(() => {
+    connect("browser")
+    expect not (send("browser", request[..cut]) and send("browser", request[cut..]))
     expect humidities("vase") == [] and reasons() == []
   })
 }
@@ -274,5 +394,6 @@ test "whatever fails, a reading that was seen is kept, and none is filed twice o
     is_whole = saved == "40.00 41.00 42.00; bad_header"
     is_start = saved is "40.00; " | "40.00 41.00; " | "40.00 41.00; bad_header"
     expect is_whole or (is_start and not seen)
+    expect column("/artworks", "artworks", "reading_count") == ["{humidities("vase").size}"]
   })
 }

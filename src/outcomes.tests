@@ -1,6 +1,5 @@
 import time
 
-// The claims trust `Draft.written` to describe what sensors send, so this is one written by hand.
 test "a message is filed as the sensor meant it" {
   header = "<134>1 2027-01-06T10:00:00+01:00 case-4 hygro - -"
   bytes = "{header} " + `[chamber@32473 artwork="\"A\\\]" humidity="48.505"] [not="this"]`

@@ -21,6 +21,8 @@ pub fn quoted(value: Str) -> Text {
 
 pub fn framed(message: Str) -> Text { "{message.size} {message}" }
 
+pub fn unframed(frame: Str) -> Text { frame.cut(' ').1 else panic("a frame has a space") }
+
 // A whole frame, with a timestamp at that second after 10:00.
 pub fn report(artwork: Str, humidity: Str, second: Int = 0) -> Text {
   header = "<134>1 2027-01-06T10:00:{second.zero_pad(2)}Z case-4 hygro - -"

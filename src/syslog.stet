@@ -244,3 +244,21 @@ fn strip_form(input: [u8], form: Str) -> [u8]? {
 
   input[form.size..]
 }
+
+// The claims would say nothing if no real message were a valid draft, so here is one.
+pub proof fn a_real_message_is_a_draft(draft: Draft) {
+  require draft.priority == "134", draft.timestamp == "2027-01-06T10:00:00+01:00"
+  require draft.host == "case-4",
+    draft.app == "hygro",
+    draft.process_id == "-",
+    draft.message_id == "-"
+  require draft.elements is [element]
+    and element.id == "a@1"
+    and element.parameters is [parameter]
+    and parameter.name == "b"
+    and parameter.value == `"]`
+  require draft.free_text is some(text) and text == "hi"
+
+  claim draft.is_valid()
+  claim draft.written() == `<134>1 2027-01-06T10:00:00+01:00 case-4 hygro - - [a@1 b="\"\]"] hi`
+}

@@ -74,6 +74,22 @@ test "what was set aside is listed latest first, with its reason" {
   }
 }
 
+test "the artworks and the set-aside messages have further pages too" {
+  var state = state_with([("icon", 1, 41), ("vase", 1, 42)])
+  for number, bytes in ["early", "late"] {
+    message = SetAside { reason: :bad_header, bytes: bytes.bytes, sender: none }
+    state.record(Arrival { at: minute(number), connection: 2, number }, :set_aside(message))
+  }
+
+  after_icon = list_artworks(state, PageQuery { limit: 1 }).next else panic("there's a vase")
+  artworks = list_artworks(state, PageQuery { limit: 1, cursor: after_icon })
+  expect artworks.artworks.map(shown => shown.artwork) == ["vase"] and artworks.next is none
+
+  after_late = list_set_aside(state, PageQuery { limit: 1 }).next else panic("there's another")
+  messages = list_set_aside(state, PageQuery { limit: 1, cursor: after_late })
+  expect messages.messages.map(shown => shown.message) == ["early"] and messages.next is none
+}
+
 // ## Against a plain list
 
 // Some of these names begin with others.

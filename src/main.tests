@@ -236,6 +236,30 @@ test "a sensor that's quiet for a day keeps its connection" {
   })
 }
 
+test "a connection is closed after 48 hours of silence" {
+  with_server(() => {
+    connect("sensor")
+    expect send("sensor", report("vase", "41"))
+    wait(47h, jumps: 5)
+    expect send("sensor", "")
+    wait(2h, jumps: 5)
+    expect not send("sensor", "")
+    expect humidities("vase") == ["41.00"] and reasons() == []
+  })
+}
+
+test "a message may pause for four minutes at a time" {
+  with_server(() => {
+    connect("sensor")
+    for piece in report("vase", "41").bytes.chunks(40) {
+      expect send("sensor", piece)
+      wait(4m)
+    }
+
+    expect humidities("vase") == ["41.00"] and reasons() == []
+  })
+}
+
 test "a web page can't have its visitor's browser file a reading" {
   method = each("POST", "23")  // The second is also the length of what comes before the body.
   with_server(() => {

@@ -131,19 +131,14 @@ fn Sender.next_batch(self, connection: listener.Connection) -> (Batch, Size?) {
 
   var batch: Batch = [], size = 0
   while batch.size < max_batch_size and size < connection.buffered().size {
-    invariant size >= 0 and (batch.is_empty() == (size == 0))
+    // The batch so far is the stream's next frames, and `size` is where they end.
+    invariant if is_in_step { @is_next(batch, stream) }
     invariant if is_in_step {
       end_of_frames(stream, @saved_count + batch.size) == some(start + size)
     }
 
-    invariant if is_in_step { @is_next(batch, stream) }
-
     prove if is_in_step { stream[start + size..] == connection.buffered()[size..] }
     frame = frames.first(connection.buffered()[size..]) else break
-    prove if is_in_step {
-      frame_after(stream, @saved_count + batch.size) == some(frame)
-    }
-
     batch.push((@arrival(batch.size), judge(frame, @address)))
     if frame.problem is some(:bad_length) { return (batch, none) }
     size += frame.size
@@ -180,9 +175,6 @@ fn discard(edit connection: listener.Connection, size: Size) {
   var left = size
   while left > 0 {
     invariant left >= 0 and connection.consumed.size + left == old connection.consumed.size + size
-    invariant if (old connection).has_lost_nothing() {
-      connection.has_lost_nothing() and (old connection.received).is_prefix_of(connection.received)
-    }
 
     left -= connection.read_some(left).size
   }

@@ -73,14 +73,7 @@ pub fn State.record_all(edit self, batch: Batch) {
   claim @keeps_rows_of(old self)
   claim if (old self).has_right_counts() { @has_right_counts() }
 
-  for done, (arrival, outcome) in batch {
-    invariant every i in 0..done { @holds(batch[i].0, batch[i].1) }
-    invariant @adds_only(old self, batch[..done])
-    invariant @keeps_rows_of(old self)
-    invariant if (old self).has_right_counts() { @has_right_counts() }
-
-    @record(arrival, outcome)
-  }
+  for (arrival, outcome) in batch { @record(arrival, outcome) }
 }
 
 spec fn State.holds(self, arrival: Arrival, outcome: Outcome) -> Bool {

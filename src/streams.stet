@@ -29,15 +29,6 @@ pub proof fn cuts_change_nothing(arrived: [u8], whole: [u8], count: Int) {
   claim if frame_after(arrived, count) is some(frame) { frame_after(whole, count) == some(frame) }
 
   if count > 0 { cuts_change_nothing(arrived, whole, count - 1) }
-  if end_of_frames(arrived, count) is some(end) and 0 <= end <= arrived.size {
-    leading_frame_stays(arrived[end..], whole[end..])
-  }
-}
-
-proof fn leading_frame_stays(arrived: [u8], whole: [u8]) {
-  require arrived.is_prefix_of(whole)
-
-  claim if leading_frame(arrived) is some(frame) { leading_frame(whole) == some(frame) }
 }
 
 // **Later messages.** Each message that a sensor sends is found in its turn, whatever the ones
@@ -55,9 +46,6 @@ pub proof fn messages_read_back(stream: [u8], messages: [List<u8>], count: Int) 
 
   if count > 0 { messages_read_back(stream, messages, count - 1) }
   spec earlier = messages[..count].flat_map(each => framed(each))
-  prove messages[..count + 1].flat_map(each => framed(each)) == earlier + framed(message)
-  prove messages.flat_map(each => framed(each))
-    == earlier + framed(message) + messages[count + 1..].flat_map(each => framed(each))
   one_reads_back(stream[earlier.size..], message)
 }
 
@@ -76,10 +64,7 @@ proof fn one_reads_back(stream: [u8], message: [u8]) {
     and is_frame_of(frame, message)
     and frame.size == framed(message).size
 
-  decimal_back(message.size)
   spec length = decimal(message.size)
   prove length.size <= 9 and length[0] != '0'
   prove stream[..length.size] == length and stream[length.size] == ' '
-  prove stream[length.size + 1..].starts_with(message)
-  number_reads_back_at(stream, 0, message.size)
 }

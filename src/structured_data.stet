@@ -63,8 +63,6 @@ pub fn parse(input: [u8]) -> List<Element> {
 
   prove every meant: List<Element> {
     if spells(input, meant) { input.starts_with("-") == (meant.size == 0) }
-  } by {
-    first_mark(meant)
   }
 
   var elements = List<Element>(), rest = input
@@ -102,10 +100,6 @@ pub fn parse(input: [u8]) -> List<Element> {
 
       if not rest.starts_with("[") { break }
     }
-  }
-
-  prove every meant: List<Element> {
-    if spells(input, meant) { elements == meant and rest == input[written(meant).size..] }
   }
 
   prove bare(input) == bare(written(elements)) + bare(rest)

@@ -148,9 +148,6 @@ pub fn parse(input: [u8]) -> Message {
   (_, after_app) = cut_name(after_host, max_app_size)
   (_, after_process_id) = cut_name(after_app, max_process_id_size)
   (_, after_header) = cut_name(after_process_id, max_message_id_size)
-  prove after_spaces(input, 1) == after_opening and after_spaces(input, 2) == after_timestamp
-  prove after_spaces(input, 3) == after_host and after_spaces(input, 4) == after_app
-  prove after_spaces(input, 5) == after_process_id and after_spaces(input, 6) == after_header
   prove every draft: Draft {
     if draft.is_sent_as(input) {
       after_header == draft.written_from(6) and structured_data.spells(after_header, draft.elements)

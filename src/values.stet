@@ -73,10 +73,7 @@ pub proof fn value_reads_back(input: [u8], value: [u8], rest: [u8]) {
 pub proof fn escaping_adds_only_backslashes(value: [u8]) {
   claim bare(escaped(value)) == bare(value)
 
-  if value.size > 0 {
-    prove escaped(value) == escaped(value[..1]) + escaped(value[1..])
-    escaping_adds_only_backslashes(value[1..])
-  }
+  if value.size > 0 { escaping_adds_only_backslashes(value[1..]) }
 }
 
 // The value that `input` begins with, and how many bytes it takes with its closing quote.

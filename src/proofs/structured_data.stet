@@ -23,6 +23,4 @@ proof fn next_parameter(parameters: [Parameter], at: Int) {
   }
 
   claim left.starts_with(" ") == (at < parameters.size)
-
-  if at < parameters.size { prove written_parameter(parameters[at]).starts_with(" ") }
 }

@@ -29,7 +29,12 @@ pub fn judge(frame: Frame, sender: Text?) -> Outcome {
   claim if frame.problem is some(reason) { result is :set_aside(kept) and kept.reason == reason }
   claim if result is :set_aside(kept) { kept.bytes == frame.bytes and kept.sender == sender }
 
-  // No message can end its connection this way, and so hold up the ones after it.
+  // A message that could be parsed is only set aside for a fault that it has.
+  claim if frame.problem is none and syslog.parse(frame.bytes) returns message {
+    if result is :set_aside(kept) { readings.has_fault(message, kept.reason) }
+  }
+
+  // A panic or an endless loop here would stop the messages after this one.
   claim never panics
   claim terminates
 

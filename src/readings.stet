@@ -95,7 +95,7 @@ pub spec fn has_reading(elements: [Element]) -> Bool {
     and is_believable(humidity)
 }
 
-spec fn has_fault(message: Message, reason: Reason) -> Bool {
+pub spec fn has_fault(message: Message, reason: Reason) -> Bool {
   artworks = given(message.elements, "artwork")
   humidities = given(message.elements, "humidity")
   match reason {

@@ -30,12 +30,17 @@ Open these in a browser, or fetch them. Each gives JSON.
 Readings and set-aside messages come latest first. A page has up to 100 items, or up to 1,000 with `limit`. If there are more, it has a `next`, which you pass back as `cursor`.
 
 ## What's proved
-- **Framing.** A message of up to 64 KiB is found once all of it has arrived, whatever it holds. It's exactly the bytes that its length counts, and nothing that arrives later changes it. The loop that reads a connection and steps from one message to the next is only tested.
-- **Escapes.** Any value that's properly escaped reads back as it was, and ends at its own closing quote. Parsing the names and brackets around values, and the header, is only tested.
-- **The right artwork.** A reading has the artwork that its parsed message names, which names no other in a `chamber@32473` element, and has that message's timestamp. Its humidity is read from that element, and is from 0 to 100. Reading and rounding the number, accepting every good message, and giving the right reason for a bad one are only tested.
-- **Filing.** Filing a reading stores its humidity under its artwork and timestamp, and changes no other reading. This takes the store's library on trust.
-- No input can make the framing or the parsers panic.
+Each item says where its proof stops. All of them take Stet's own libraries on trust, such as the store, the listener and the calendar.
 
-Every save is checked at run time, and refused if it would change or remove a reading or a set-aside message.
+- **Split or packed** (src/streams.stet, src/collector.stet). However a connection's bytes are cut into reads, the server saves the same outcomes for them, in order, with none skipped or repeated. It saves each message that has arrived before it waits for the next. This assumes that a connection hasn't been read from when the listener hands it over. What's kept of a message that was cut off, the timeouts, and closing a connection that begins as HTTP does are only tested.
+- **Later messages.** Each message is found in its turn, whatever the ones before it hold, and even if they're too long. No input can make the framing or the parsers panic, or make the parsers loop forever. A connection is only given up after a bad length, or when it can't be read or its messages can't be saved.
+- **From bytes to a reading** (src/outcomes.stet). A message of up to 64 KiB that follows RFC 5424 and escapes each `"`, `\` and `]` in its values is filed if, and only if, it has a timestamp and one `chamber@32473` element with one clear artwork and one believable humidity. Its reading has exactly that artwork and that time, whatever its other values and its free text hold. What "clear" means is proved for identifiers in ASCII, and only tested for others.
+- **Nothing is made up.** For any bytes at all, a reading has the artwork, humidity and timestamp that they spell. This proof ignores backslashes, so it's only tested that one before an ordinary character is kept in the artwork.
+- **The humidity** (src/readings.stet). It's believable just if it's a plain decimal whose exact value is from 0 to 100, and what's filed is the nearest hundredth to that value, with a half going up.
+- **Reasons.** A whole message that isn't filed is set aside as it came. If it could be parsed, its reason is a fault that it really has. That a malformed header or malformed structured data is always refused, and the reason that it gets, are only tested.
+- **Filed or set aside** (src/state.stet). A save stores each of its messages in the one table that its outcome names, a reading under its artwork and timestamp, and stores no others. Nothing else in the program saves. Saving a message again adds nothing. Two connections' messages are told apart by a random 63-bit id, which is assumed to differ.
+- **Never changed or lost.** No save changes or removes a reading or a set-aside message. That's also checked at run time, on every save. That the disk still has them after a crash or a power failure is only tested.
+- **Counts.** An artwork's `reading_count` is the number of its readings. That's so of a new store, and every save keeps it so. Nothing checks it as the server runs.
+- **The right history** (src/history.stet). A history shows only readings that were filed under the artwork that was asked for, as they were filed. That it shows all of them, their order, the period and the pages are only tested, against a plain list. So is the way from a URL to that listing, and from the listing to JSON.
 
-The rest is only tested. That includes the HTTP listings, sensors that send at once, and what happens in a crash, a power failure, a full disk or a shutdown, which are simulated. test/run.py also runs the built server with 50 sensors and the largest messages.
+The rest is only tested. That includes sensors that send at once, and what happens in a crash, a power failure, a full disk or a shutdown, which are simulated. src/main.tests also sends generated streams, cut at generated places, through the whole server, and test/run.py runs the built server with 50 sensors and the largest messages.

@@ -37,7 +37,7 @@ Each item says where its proof stops. All of them take Stet's own libraries on t
 - **From bytes to a reading** (src/outcomes.stet). A message of up to 64 KiB that follows RFC 5424 and escapes each `"`, `\` and `]` in its values is filed if, and only if, it has a timestamp and one `chamber@32473` element with one clear artwork and one believable humidity. Its reading has exactly that artwork and that time, whatever its other values and its free text hold. What "clear" means is proved for identifiers in ASCII, and only tested for others.
 - **Nothing is made up.** For any bytes at all, a reading has the artwork, humidity and timestamp that they spell. This proof ignores backslashes, so it's only tested that one before an ordinary character is kept in the artwork.
 - **The humidity** (src/readings.stet). It's believable just if it's a plain decimal whose exact value is from 0 to 100, and what's filed is the nearest hundredth to that value, with a half going up.
-- **Reasons.** A whole message that isn't filed is set aside as it came. If it could be parsed, its reason is a fault that it really has. That a malformed header or malformed structured data is always refused, and the reason that it gets, are only tested.
+- **Reasons.** A message that isn't filed is set aside as it came, or its first 1 KiB if it was too long. If it could be parsed, its reason is a fault that it really has. That a malformed header or malformed structured data is always refused, and the reason that it gets, are only tested.
 - **Filed or set aside** (src/state.stet). A save stores each of its messages in the one table that its outcome names, a reading under its artwork and timestamp, and stores no others. Nothing else in the program saves. Saving a message again adds nothing. Two connections' messages are told apart by a random 63-bit id, which is assumed to differ.
 - **Never changed or lost.** No save changes or removes a reading or a set-aside message. That's also checked at run time, on every save. That the disk still has them after a crash or a power failure is only tested.
 - **Counts.** An artwork's `reading_count` is the number of its readings. That's so of a new store, and every save keeps it so. Nothing checks it as the server runs.

@@ -16,6 +16,7 @@ import ./state { database }
 
 // Nothing is stored but the batches that the collector's claims are about.
 claim never uses state.State.record except [state.State.record_all]
+claim never uses state.State.record_all except [collector.try_to_save]
 claim never uses saved_state.Database.change except [collector.try_to_save]
 claim never uses saved_state.Database.write
 claim never uses collector.try_to_save except [collector.Sender.save]

@@ -72,6 +72,16 @@ test "a reading is filed under its artwork, with the sensor's timestamp" {
   })
 }
 
+test "a reading isn't filed under a name that only looks like its artwork's, or looks blank" {
+  artwork = each("\u{feff}vase", "vase\u{200b}", "va\u{ad}se", "\u{200b}")
+  with_server(() => {
+    connect("sensor")
+    expect send("sensor", report(artwork, "41") + report("vase", "42"))
+    expect column("/artworks", "artworks", "artwork") == ["vase"]
+    expect humidities("vase") == ["42.00"] and reasons() == ["unclear_artwork"]
+  })
+}
+
 test "messages come out the same, in pieces of any size" {
   stream =
     report(`é\"]`, "41") + framed("junk") + report(`é\"]`, "42") + report("vase", "101") + "1x"

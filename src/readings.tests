@@ -52,6 +52,30 @@ test "an artwork's identifier has to be clear" {
   }
 }
 
+// Whether the character leaves no ink, going by Unicode's tables. A space is left out, since it
+// shows between two words.
+fn leaves_no_ink(char: Char, ignorable: [Int]) -> Bool {
+  is_ignorable = ignorable.chunks(2).any(range => range[0] <= Int(char) <= range[1])
+  is_ignorable
+    or unicode.category(char) is :control | :format | :line_separator | :paragraph_separator
+    or char == '\u{2800}'  // the Braille cell with no dots
+}
+
+test "an identifier may have any character that shows, and none that doesn't" {
+  ignorable = unicode.property_ranges("Default_Ignorable_Code_Point") else panic("it's a property")
+  var misjudged = List<Text>()
+  for code in 0..=0x10ffff {
+    char = Char.of(u32(code)) else continue
+    has_ink = not leaves_no_ink(char, ignorable)
+    ends = ["{char}", "{char}vase", "vase{char}"]
+    is_right = is_clear_identifier("va{char}se") == has_ink
+      and ends.all(name => is_clear_identifier(name) == (has_ink and not char.is_space()))
+    if not is_right { misjudged.push("U+{code.hex(4)}") }
+  }
+
+  expect (misjudged.size, misjudged.first()) == (0, none)
+}
+
 test "nothing in a value or the free text can choose the artwork" (
   name: List<Piece>,
   note: List<Piece>,

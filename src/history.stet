@@ -1,9 +1,11 @@
 // The HTTP routes through which conservators see the history. None of them changes anything.
+import error
 import json { Json }
 import server/http { Anyone, Request }
+import server/store
 import server/verbs { Verbs }
 import ./readings { Artwork, Humidity }
-import ./state { database, Arrival, ReadingKey, State }
+import ./state { database, Arrival, ArtworkRow, ReadingKey, State }
 
 pub fn add_routes(edit router: http.Router<()>) {
   router.read("GET /artworks", (_: Anyone, request: Request, query: PageQuery) => {
@@ -11,7 +13,10 @@ pub fn add_routes(edit router: http.Router<()>) {
   })
 
   router.read("GET /readings", (_: Anyone, request: Request, query: ReadingsQuery) => {
-    database.read(request, state => list_readings(state, query))
+    database.read(request, state => {
+      check_identifier(query.artwork, state.artworks)
+      list_readings(state, query)
+    })
   })
 
   router.read("GET /set-aside", (_: Anyone, request: Request, query: PageQuery) => {
@@ -47,7 +52,7 @@ fn list_artworks(state: State, query: PageQuery) -> ArtworksPage {
 
 // The artwork isn't part of the path, where an identifier such as ".." wouldn't survive.
 data ReadingsQuery is http.Query {
-  artwork: Artwork,
+  artwork: Text,
   from: Moment?,    // the earliest timestamp to include
   before: Moment?,  // the earliest timestamp to leave out
   limit: PageSize = 100,
@@ -55,7 +60,15 @@ data ReadingsQuery is http.Query {
 }
 
 data ShownReading { taken_at: Moment, humidity: Humidity, sensor: Text?, received_at: Moment }
-data ReadingsPage is Json { artwork: Artwork, readings: List<ShownReading>, next: Text? }
+data ReadingsPage is Json { artwork: Text, readings: List<ShownReading>, next: Text? }
+
+// An unclear identifier is refused, since an empty history would hide the mistake. But stored data
+// may have one from a version that allowed it, and that history can still be read.
+fn check_identifier(identifier: Str, artworks: store.Table<Text, ArtworkRow, store.OnDisk>) {
+  if Artwork.of(identifier) is none and not artworks.has(identifier) {
+    fail error.with_field(error.bad_request("it isn't a clear identifier"), "artwork")
+  }
+}
 
 // Lists one artwork's readings, with the latest timestamp first.
 fn list_readings(state: State, query: ReadingsQuery) -> ReadingsPage {
@@ -63,7 +76,7 @@ fn list_readings(state: State, query: ReadingsQuery) -> ReadingsPage {
   claim result.artwork == query.artwork
   claim every shown in result.readings { was_filed(state, query.artwork, shown) }
 
-  artwork: Text = query.artwork
+  artwork = query.artwork
   var rows = state.readings.all().under(artwork)
   if query.from is some(start) { rows = rows.from((artwork, start)) }
   if query.before is some(end) { rows = rows.before((artwork, end)) }

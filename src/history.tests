@@ -37,6 +37,13 @@ test "a history has nothing from an artwork with a similar identifier" {
   expect humidities(list_readings(state, query)) == "2.00"
 }
 
+test "an unclear identifier is only looked up if readings were once filed under it" {
+  var artworks = store.Table<Text, ArtworkRow, store.OnDisk>()
+  artworks.put("\u{feff}vase", ArtworkRow { reading_count: 1 })
+  check_identifier(each("vase", "\u{feff}vase"), artworks)
+  expect check_identifier("vase\u{200b}", artworks) fails error.Error { status: 400, .. }
+}
+
 test "a period includes its start and not its end" {
   state = state_with([("vase", 1, 41), ("vase", 2, 42), ("vase", 3, 43), ("vase", 4, 44)])
   period = ReadingsQuery { ..vase, from: minute(2), before: minute(4) }

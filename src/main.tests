@@ -52,6 +52,13 @@ test "a request for a history has to name an artwork, and its period has to be r
   })
 }
 
+test "a request for an unclear artwork is refused, and doesn't get an empty history" {
+  artwork = each("vase ", "vase\u{200b}", "n".repeat(10_000))
+  with_server(() => {
+    expect anonymous().get("/readings?artwork={artwork.percent_encode()}").status() == 400
+  })
+}
+
 test "nothing is set aside at first" {
   with_server(() => {
     expect anonymous().get("/set-aside").body == `{"messages":[]}`

@@ -10,9 +10,10 @@ import ./syslog { Message }
 
 const chamber_id = "chamber@32473"
 const max_artwork_size = 256
+const blank_braille = '\u{2800}'
 
-// Identifiers are compared byte for byte. So one with a control character or with a space at either
-// end is refused, since it would start a second history that looks like the first.
+// Identifiers are compared byte for byte. So one with an invisible character or with a space at
+// either end is refused, since it would start a second history that looks like the first.
 pub type Artwork = Text where is_clear_identifier(it)
 
 fn is_clear_identifier(text: Str) -> Bool {
@@ -27,7 +28,14 @@ fn is_clear_identifier(text: Str) -> Bool {
 
   1 <= text.size <= max_artwork_size
     and unicode.trim(text) == text
-    and not text.chars.any(char => char.is_unsafe_to_print())
+    and not text.chars.any(is_invisible)
+}
+
+fn is_invisible(char: Char) -> Bool {
+  char.is_unsafe_to_print()
+    or unicode.is_default_ignorable(char)
+    or unicode.category(char) is :format
+    or char == blank_braille
 }
 
 pub type Percent = Decimal(2)

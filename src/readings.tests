@@ -58,7 +58,8 @@ fn leaves_no_ink(char: Char, ignorable: [Int]) -> Bool {
   is_ignorable = ignorable.chunks(2).any(range => range[0] <= Int(char) <= range[1])
   is_ignorable
     or unicode.category(char) is :control | :format | :line_separator | :paragraph_separator
-    or char == '\u{2800}'  // the Braille cell with no dots
+    or char == '\u{2800}'                   // the Braille cell with no dots
+    or char is '\u{10fe80}'..='\u{10feff}'  // Stet's stand-ins for bytes that aren't UTF-8
 }
 
 test "an identifier may have any character that shows, and none that doesn't" {

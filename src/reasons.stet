@@ -13,7 +13,7 @@ pub table Reason        | explanation: Str {
   several_elements      | "The message has more than one chamber@32473 element."
   no_artwork            | "The message has no artwork in a chamber@32473 element."
   several_artworks      | "The message gives an artwork more than once."
-  unclear_artwork       | "The artwork is empty or too long, or has a control character or a space at one end."
+  unclear_artwork       | "The artwork is empty or too long, or has an invisible character or a space at one end."
   no_humidity           | "The message has no humidity in a chamber@32473 element."
   several_humidities    | "The message gives a humidity more than once."
   humidity_not_a_number | "The humidity isn't a plain decimal number, such as 48.5."

@@ -413,15 +413,15 @@ test "a shutdown that can't save says so" {
   })
 }
 
-// This runs many times, with a crash, a power failure, a full disk or a failed sync at each step.
-test "whatever fails, a reading that was seen is kept, and none is filed twice or skipped" {
+// Sends three messages under faults. `replay` picks one run of the simulation.
+fn send_through_faults(replay: Str = "") {
+  sent = [report("vase", "41", second: 1), framed("junk"), report("vase", "42", second: 2)]
   with_server(() => {
     connect("before")
     expect send("before", report("vase", "40"))
-    seen = simulate(() => {
+    seen = simulate(replay: replay, () => {
       connect("during")
-      stream = report("vase", "41", second: 1) + framed("junk") + report("vase", "42", second: 2)
-      _ = write_bytes("during", stream, 1s)
+      _ = write_bytes("during", sent.join(""), 1s)
       reply = anonymous().get("/readings?artwork=vase")
       reply.end is :status(200) and reply.contains("42.00")
     })
@@ -430,11 +430,32 @@ test "whatever fails, a reading that was seen is kept, and none is filed twice o
     power_loss()
     start([])
 
+    // A reset may cut a message off. What's kept is then the start of the first that wasn't saved.
+    var set_aside = reasons()
+    if set_aside.last() is some("cut_off") {
+      _ = set_aside.pop()
+      next = sent[humidities("vase").size - 1 + set_aside.size]
+      expect kept_messages().last() is some(part)
+        and 0 < part.size < next.size
+        and next.starts_with(part)
+    }
+
     // A crash may lose the messages that weren't saved yet, which are always the last ones.
-    saved = "{humidities("vase").join(" ")}; {reasons().join(" ")}"
+    saved = "{humidities("vase").join(" ")}; {set_aside.join(" ")}"
     is_whole = saved == "40.00 41.00 42.00; bad_header"
     is_start = saved is "40.00; " | "40.00 41.00; " | "40.00 41.00; bad_header"
     expect is_whole or (is_start and not seen)
     expect column("/artworks", "artworks", "reading_count") == ["{humidities("vase").size}"]
   })
+}
+
+// This runs many times, with a crash, a power failure, a full disk or a failed sync at each step.
+test "whatever fails, a reading that was seen is kept, and none is filed twice or skipped" {
+  send_through_faults()
+}
+
+test "a reset after a short read sets aside the part of a message that was read" {
+  steps =
+    "random_fault(step, 1), random_fault(step, 2), random_fault(step, 3), random_fault(step, 5)"
+  send_through_faults("{steps}, order(3285097824), dice(552839)")
 }

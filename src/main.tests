@@ -103,6 +103,15 @@ test "messages come out the same, in pieces of any size" {
   })
 }
 
+test "the largest message is shown whole when it's set aside" {
+  largest = "junk".repeat(16_384)
+  with_server(() => {
+    connect("sensor")
+    expect send("sensor", framed(largest))
+    expect kept_messages() == [largest]
+  })
+}
+
 test "a message that's too long is set aside, and nothing inside it is filed" {
   inner = report("vase", "1")
   stream = report("vase", "41") + framed(inner.repeat(2000)) + report("vase", "42")

@@ -5,6 +5,8 @@
 - **What is a believable humidity?** Anything from 0 to 100 percent. A narrower band would set aside just the readings that show a chamber has failed.
 - **Who may send and read?** The spec has no sign-in, so anyone who can reach a port may use it.
 - **How long is history kept?** Forever, and so are the messages that were set aside. Nothing limits how much a sender stores, short of the disk.
+- **Does any identifier need a joiner or a variation selector?** Some Persian, Indic and Japanese spellings and some emoji have one. They're refused with the other invisible characters, since they can make two names look the same.
+- REVIEWS.md has further choices for the owner, such as names that look alike and a newline between messages.
 
 ## Rules that must always hold
 1. A message comes out the same whether it arrives whole, split across reads or packed together with others.
@@ -21,9 +23,9 @@
 - A humidity is a plain decimal, with no exponent, plus sign or unit. It's rounded to two places, with a half going up, after its range is checked.
 - A timestamp is believed even if it's far in the past or the future. It's shown in UTC, beside the time that the message was received.
 - Every message is filed, even if it's the same as an earlier one. Readings with the same timestamp go by the server's clock.
-- RFC 5424 is followed strictly, in every element. A `]` in a value has to be escaped, and only a space may follow the structured data, so a newline there is refused. A backslash before any other character stands for itself.
+- RFC 5424 is followed strictly, in every element, except that a priority may have leading zeros and other elements may repeat. A `]` in a value has to be escaped, and only a space may follow the structured data, so a newline there is refused. A backslash before any other character stands for itself.
 - A length has one to nine digits and no leading zero, and nothing may come between messages.
 - A set-aside message is kept whole, or its first 1 KiB if it was too long. It's shown with U+FFFD for bytes that aren't UTF-8.
 - A connection is closed after 48 hours of silence, or 5 minutes in the middle of a message. The part that came is set aside.
 - A connection that begins as HTTP, TLS or STUN does is closed with nothing filed, even if that looks like a length and a message, so that a web page can't file readings. This and a bad length are the exceptions to rule 5. What came before it could be recognized may be set aside, depending on how it was split, which is the one exception to rule 1.
-- While the disk is full or failing, messages wait and are saved once it works again. Syslog has no acknowledgment, so a crash loses those that weren't saved yet. So does a shutdown, if it can't read and save them within about 7 seconds.
+- While the disk is full or failing, messages wait and are saved once it works again. Their connections wait too, and when there's no room for more, new ones are turned away and their messages are lost. Syslog has no acknowledgment, so a crash loses those that weren't saved yet. So does a shutdown, if it can't read and save them within about 7 seconds.

@@ -30,17 +30,23 @@ Open these in a browser, or fetch them. Each gives JSON.
 Readings and set-aside messages come latest first. A page has up to 100 items, or up to 1,000 with `limit`. If there are more, it has a `next`, which you pass back as `cursor`.
 
 ## What's proved
-Each item says where its proof stops. All of them take Stet's own libraries on trust, such as the store, the listener and the calendar.
+The proofs cover the way from a connection's bytes to the stored history. They take Stet's own libraries on trust, such as the store, the listener and the calendar.
 
-- **Split or packed** (src/streams.stet, src/collector.stet). However a connection's bytes are cut into reads, the server saves the same outcomes for them, in order, with none skipped or repeated. It saves each message that has arrived before it waits for the next. This assumes that a connection hasn't been read from when the listener hands it over. What's kept of a message that was cut off, the timeouts, and closing a connection that begins as HTTP does are only tested.
-- **Later messages.** Each message is found in its turn, whatever the ones before it hold, and even if they're too long. No input can make the framing or the parsers panic, or make the parsers loop forever. A connection is only given up after a bad length, or when it can't be read or its messages can't be saved.
-- **From bytes to a reading** (src/outcomes.stet). A message of up to 64 KiB that follows RFC 5424 and escapes each `"`, `\` and `]` in its values is filed if, and only if, it has a timestamp and one `chamber@32473` element with one clear artwork and one believable humidity. Its reading has exactly that artwork and that time, whatever its other values and its free text hold. What "clear" means is proved for identifiers in ASCII, and only tested for others.
-- **Nothing is made up.** For any bytes at all, a reading has the artwork, humidity and timestamp that they spell. This proof ignores backslashes, so it's only tested that one before an ordinary character is kept in the artwork.
-- **The humidity** (src/readings.stet). It's believable just if it's a plain decimal whose exact value is from 0 to 100, and what's filed is the nearest hundredth to that value, with a half going up.
-- **Reasons.** A message that isn't filed is set aside as it came, or its first 1 KiB if it was too long. If it could be parsed, its reason is a fault that it really has. That a malformed header or malformed structured data is always refused, and the reason that it gets, are only tested.
-- **Filed or set aside** (src/state.stet). A save stores each of its messages in the one table that its outcome names, a reading under its artwork and timestamp, and stores no others. Nothing else in the program saves. Saving a message again adds nothing. Two connections' messages are told apart by a random 63-bit id, which is assumed to differ.
-- **Never changed or lost.** No save changes or removes a reading or a set-aside message. That's also checked at run time, on every save. That the disk still has them after a crash or a power failure is only tested.
-- **Counts.** An artwork's `reading_count` is the number of its readings. That's so of a new store, and every save keeps it so. Nothing checks it as the server runs.
-- **The right history** (src/history.stet). A history shows only readings that were filed under the artwork that was asked for, as they were filed. That it shows all of them, their order, the period and the pages are only tested, against a plain list. So is the way from a URL to that listing, and from the listing to JSON.
+- **Split or packed** (src/streams.stet, src/collector.stet). However a connection's bytes are cut into reads, its messages come out the same, in order, with none skipped or repeated. Each is saved before the server waits for the next. This assumes that the listener hands over a connection that hasn't been read from.
+- **Later messages.** A bad or overlong message doesn't hide the ones after it, and no input can crash or hang the parsers. The server only gives up a connection after a bad length, a failed read or a failed save.
+- **From bytes to a reading** (src/outcomes.stet). Take a message of up to 64 KiB that follows RFC 5424 and escapes every `"`, `\` and `]` in its values. It's filed if, and only if, it has a timestamp and one `chamber@32473` element with one clear artwork and one believable humidity. The reading has exactly that artwork and that time, whatever else the message holds. Which identifiers are clear is proved for ASCII, and only tested for other characters.
+- **Nothing is made up.** For any other message, less is proved: if it's filed, its artwork, humidity and timestamp are the ones in its text, leaving backslashes aside. So for a message with a lone backslash, as in `C:\new`, it's only tested that the backslash is kept and that its other escapes still work.
+- **The humidity** (src/readings.stet). It's believable if, and only if, it's a plain decimal from 0 to 100. It's filed to the nearest hundredth, with a half going up.
+- **Reasons.** A message that isn't filed is set aside as it came, or its first 1 KiB if it was too long. If it could be parsed, its reason is a fault that it really has. It's only tested that a malformed message is refused, and with the right reason.
+- **Filed or set aside** (src/state.stet). Each saved message is either filed, under its artwork and timestamp, or set aside, and nothing else is stored. Trying a save again adds nothing, but a message that a sensor sends twice is filed twice. This assumes that no two connections draw the same random 63-bit id.
+- **Never changed.** No save changes or removes a reading or a set-aside message. That's also checked as the server runs.
+- **Counts.** An artwork's `reading_count` is the number of its readings, in any store that only this program has written.
+- **The right history** (src/history.stet). A history shows only readings that were filed under the artwork that was asked for, as they were filed.
 
-The rest is only tested. That includes sensors that send at once, and what happens in a crash, a power failure, a full disk or a shutdown, which are simulated. src/main.tests also sends generated streams, cut at generated places, through the whole server, and test/run.py runs the built server with 50 sensors and the largest messages.
+## What's only tested
+- **Keeping the data.** That a failed save is tried again, and what survives a crash, a power failure, a full disk or a shutdown. These are simulated.
+- **Seeing all of it.** That the listings leave nothing out, their order, periods and pages, and the way from a URL to the JSON.
+- **A reading's details.** Its `sensor` and `received_at`.
+- **Connections.** Sensors that send at once, the timeouts, what's kept of a message that was cut off, and closing a connection that begins as HTTP does.
+
+src/main.tests also sends generated streams, cut at generated places, through the whole server, and test/run.py runs the built server with 50 sensors and the largest messages.

@@ -6,6 +6,8 @@
 On the built server: odd identifiers, timestamps, periods and cursors; junk that resembles HTTP or STUN, whole and a byte at a time; resets in the middle of a message; 20,000 short connections; a million readings (6 s); the largest messages under a 128 MB memory limit; failing writes; kills while busy; a shutdown with 1.5 million messages unread (all were saved); a port or a data folder in use; and data that was linked, moved or cut short. I also ran `stet test --for 2m`, and read the claims against README.md.
 
 ### Bugs
+Both have since been fixed.
+
 1. **An artwork that can't be seen, or has an invisible character in it, is filed.**
    - Input: a good message whose `artwork` is only U+200B (a zero-width space). Or it's `vase` with U+FEFF before it, as when it's read from a file with a byte order mark, or with U+200B or U+00AD in it, as when it's pasted from a catalog.
    - Right answer: set aside as `unclear_artwork`. SPEC.md says so of a message with no clear artwork, and a blank name, or `vase` with a space after it, already is.

@@ -24,6 +24,14 @@ fn send(sensor: Str, bytes: [u8]) -> Bool {
   not reply.is_closed()
 }
 
+type Pace = whole | byte_by_byte
+
+// Opens a connection and sends the stream, or as much of it as the server takes before it closes.
+fn connect_and_send(sensor: Str, stream: [u8], pace: Pace) -> Bool {
+  connect(sensor)
+  stream.chunks(if pace == :whole { stream.size } else { 1 }).all(piece => send(sensor, piece))
+}
+
 // One field of each item in a listing, from the earliest to the latest.
 fn column(path: Str, list: Str, field: Str) -> List<Text> {
   reply = anonymous().get(path)
@@ -335,6 +343,54 @@ test "sensors that send at the same time don't get mixed up" {
     expect humidities("shared") == ["50.00", "50.00", "50.00"]
     for i in 0..3 { expect humidities("own-{i}") == ["4{i}.00"] }
     expect column("/artworks", "artworks", "reading_count") == ["3", "1", "1", "1"]
+  })
+}
+
+// ## Line endings
+
+test "line endings between messages are passed over" {
+  pace = each(Pace.all)
+  stream = "\n{report("vase", "41")}\n{report("vase", "42")}\r\n"
+    + "\n".repeat(2000)
+    + "{report("vase", "43")}\n"
+  with_server(() => {
+    expect connect_and_send("sensor", stream, pace)
+    close("sensor")
+    wait(1s)
+    expect humidities("vase") == ["41.00", "42.00", "43.00"] and reasons() == []
+  })
+}
+
+test "any other wrong byte is a bad length, and so is a line ending after a digit" {
+  pace = each(Pace.all)
+  (wrong, kept) = each(("x", "x"), ("12\n", "12\n"), (unframed(report("vase", "1")), "<"))
+  stream = "{report("vase", "41")}\n{wrong}{report("vase", "42")}"
+  with_server(() => {
+    expect not connect_and_send("sensor", stream, pace)
+    expect humidities("vase") == ["41.00"]
+    expect reasons() == ["bad_length"] and kept_messages() == [kept]
+  })
+}
+
+test "line endings inside a count aren't passed over" {
+  pace = each(Pace.all)
+  with_server(() => {
+    expect connect_and_send("sensor", "3 \n\n\n" + report("vase", "41"), pace)
+    expect humidities("vase") == ["41.00"]
+    expect reasons() == ["bad_header"] and kept_messages() == ["\n\n\n"]
+  })
+}
+
+test "a sensor that goes quiet after a line ending still has 48 hours" {
+  pace = each(Pace.all)
+  stream = each("\r", report("vase", "41") + "\n")
+  with_server(() => {
+    expect connect_and_send("sensor", stream, pace)
+    wait(47h, jumps: 5)
+    expect send("sensor", "")
+    wait(2h, jumps: 5)
+    expect not send("sensor", "")
+    expect reasons() == []
   })
 }
 

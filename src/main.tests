@@ -134,12 +134,29 @@ test "a message that's too long is set aside, and nothing inside it is filed" {
 }
 
 // What a sensor may send, whole.
-type Sent = reading(Bool) | too_humid | junk(List<Piece>) | looks_framed | largest | too_long
-type Ending = stays_open | cut_off | bad_length
-type Script = List<Sent> where it.size <= 6
+type Sent =
+  | reading(Bool)
+  | too_humid
+  | junk(List<Piece>)
+  | blank(Gap)
+  | looks_framed
+  | largest
+  | too_long
+
+type Ending = stays_open | hangs_up | cut_off | bad_length
+
+table LineEnding | text: Str {
+  cr             | "\r"
+  lf             | "\n"
+}
+
+type Gap = List<LineEnding> where it.size <= 3
+type Script = List<(Gap, Sent)> where it.size <= 6
 type Cuts = List<(u8, u8)> where it.size <= 8
 
 const tricky_artwork = `é"][chamber@32473 artwork="vase\`
+
+fn text_of(gap: Gap) -> Text { gap.map(ending => ending.text).join("") }
 
 // A stream, and what has to come of it, worked out from the spec.
 data Expected {
@@ -150,10 +167,11 @@ data Expected {
   set_aside: List<(Text, Text)> = [],
 }
 
-fn Expected.add(edit self, sent: Sent) {
+fn Expected.add(edit self, gap: Gap, sent: Sent) {
   // Each reading has its own humidity, and all have the same timestamp.
   humidity = "{@starts.size}.00"
   @starts.push(@stream.size)
+  @stream.add(text_of(gap))
   match sent {
     :reading(is_tricky) => {
       @stream.add(report(if is_tricky { tricky_artwork } else { "vase" }, humidity))
@@ -165,8 +183,9 @@ fn Expected.add(edit self, sent: Sent) {
     }
     :too_humid => @add_bad(unframed(report("vase", "101")), "humidity_out_of_range")
     :junk(pieces) => @add_bad("?" + joined(pieces.first_items(5)), "bad_header")
+    :blank(endings) => @add_bad("\n" + text_of(endings), "bad_header")
     :looks_framed => @add_bad(report("vase", "99"), "bad_header")
-    :too_long => @add_bad(report("vase", "99").repeat(1000)[..65_537], "too_long")
+    :too_long => @add_bad(report("vase", "99").repeat(1000)[..65_535] + "\r\n", "too_long")
   }
 }
 
@@ -175,10 +194,11 @@ fn Expected.add_bad(edit self, message: Str, reason: Str) {
   @set_aside.push((reason, message.first_bytes(1024)))
 }
 
-fn Expected.end(edit self, ending: Ending) {
+fn Expected.end(edit self, gap: Gap, ending: Ending) {
   @starts.push(@stream.size)
+  @stream.add(text_of(gap))
   match ending {
-    :stays_open => {}
+    :stays_open | :hangs_up => {}
     :cut_off => {
       @stream.add("12 <134>1")
       @set_aside.push(("cut_off", "12 <134>1"))
@@ -192,12 +212,13 @@ fn Expected.end(edit self, ending: Ending) {
 
 test "any stream comes out as it should, wherever it's cut" (
   script: Script,
+  last_gap: Gap,
   ending: Ending,
   cuts: Cuts,
 ) {
   var expected = Expected {}
-  for sent in script { expected.add(sent) }
-  expected.end(ending)
+  for (gap, sent) in script { expected.add(gap, sent) }
+  expected.end(last_gap, ending)
 
   // Each cut is near the start of some message, where a slip is likeliest, or in the one before.
   stream = expected.stream.bytes
@@ -214,7 +235,7 @@ test "any stream comes out as it should, wherever it's cut" (
       at = end
     }
 
-    if ending == :cut_off { close("sensor") }
+    if ending is :hangs_up | :cut_off { close("sensor") }
     wait(1s)
     expect humidities("vase") == expected.vase and humidities(tricky_artwork) == expected.tricky
     expect reasons() == expected.set_aside.map(((reason, _)) => reason)

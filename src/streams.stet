@@ -4,16 +4,20 @@ import ./frames { Frame, framed, leading_frame }
 // The frame that comes after `count` others, or none if the stream doesn't have it yet. This
 // depends only on the bytes, and not on the reads that brought them.
 pub spec fn frame_after(stream: [u8], count: Int) -> Frame? {
-  frame_at(stream, try end_of_frames(stream, count))
+  frame_at(stream, past_line_endings(stream, try end_of_frames(stream, count)))
 }
 
 // Where the first `count` frames end. That's past the end of the stream if the last is too long
 // and is still arriving. Nothing comes after a bad length.
 pub spec fn end_of_frames(stream: [u8], count: Int) -> Int? {
   if count <= 0 { return 0 }
-  start = try end_of_frames(stream, count - 1)
+  start = past_line_endings(stream, try end_of_frames(stream, count - 1))
   frame = try frame_at(stream, start)
   if frame.problem is some(:bad_length) { none } else { start + frame.size }
+}
+
+pub spec fn past_line_endings(stream: [u8], at: Int) -> Int {
+  if 0 <= at <= stream.size { stream.skip(at, ascii_set("\r\n")) } else { at }
 }
 
 pub spec fn frame_at(stream: [u8], start: Int) -> Frame? {
@@ -31,22 +35,43 @@ pub proof fn cuts_change_nothing(arrived: [u8], whole: [u8], count: Int) {
   if count > 0 { cuts_change_nothing(arrived, whole, count - 1) }
 }
 
-// **Later messages.** Each message that a sensor sends is found in its turn, whatever the ones
-// before it hold, and even if they're too long. A length has at most nine digits.
-pub proof fn messages_read_back(stream: [u8], messages: [List<u8>], count: Int) {
-  require every message in messages { 1 <= message.size <= 999_999_999 }
-  require stream.starts_with(messages.flat_map(message => framed(message)))
-  require 0 <= count < messages.size
+// A message, and the line endings that a sensor puts before its length.
+pub data Sent { gap: List<u8>, message: List<u8> }
 
-  spec message = messages[count]
+// A length has at most nine digits.
+spec fn Sent.is_valid(self) -> Bool {
+  1 <= @message.size <= 999_999_999 and every byte in @gap { byte is '\r' | '\n' }
+}
 
-  claim frame_after(stream, count) is some(frame) and is_frame_of(frame, message)
-  claim end_of_frames(stream, count + 1)
-    == some(messages[..count + 1].flat_map(each => framed(each)).size)
+spec fn written(sent: Sent) -> [u8] { sent.gap + framed(sent.message) }
 
-  if count > 0 { messages_read_back(stream, messages, count - 1) }
-  spec earlier = messages[..count].flat_map(each => framed(each))
-  one_reads_back(stream[earlier.size..], message)
+// **Later messages.** Each message that a sensor sends is found in its turn, with just its own
+// bytes. That's so whatever the ones before it hold, even if they're too long, and whatever line
+// endings come between them.
+pub proof fn messages_read_back(stream: [u8], all_sent: [Sent], count: Int) {
+  require every sent in all_sent { sent.is_valid() }
+  require stream.starts_with(all_sent.flat_map(written))
+  require 0 <= count < all_sent.size
+
+  spec sent = all_sent[count]
+
+  claim frame_after(stream, count) is some(frame) and is_frame_of(frame, sent.message)
+  claim end_of_frames(stream, count + 1) == some(all_sent[..count + 1].flat_map(written).size)
+
+  if count > 0 { messages_read_back(stream, all_sent, count - 1) }
+  spec end = all_sent[..count].flat_map(written).size
+  prove stream[end..].starts_with(written(sent))
+  gap_is_passed_over(stream, end, sent)
+  one_reads_back(stream[end + sent.gap.size..], sent.message)
+}
+
+proof fn gap_is_passed_over(stream: [u8], at: Int, sent: Sent) {
+  require sent.is_valid(), 0 <= at <= stream.size, stream[at..].starts_with(written(sent))
+
+  claim past_line_endings(stream, at) == at + sent.gap.size
+  claim stream[at + sent.gap.size..].starts_with(framed(sent.message))
+
+  prove stream[at + sent.gap.size] == decimal(sent.message.size)[0]
 }
 
 spec fn is_frame_of(frame: Frame, message: [u8]) -> Bool {

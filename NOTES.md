@@ -15,6 +15,7 @@
 4. A message with no clear artwork or no believable humidity is never filed. It's set aside with a reason.
 5. A message that's set aside doesn't stop the ones after it from being filed.
 6. Once I've seen a reading in the history, it's never changed or lost, even if the power fails.
+7. Line endings between messages change nothing, and a byte inside a message's count is never passed over as one.
 
 ## Other rules
 - A message has one `chamber@32473` element, with `artwork` and `humidity` once each. A repeat is set aside even if it agrees. Other elements, other parameters and the free text are ignored.
@@ -24,8 +25,8 @@
 - A timestamp is believed even if it's far in the past or the future. It's shown in UTC, beside the time that the message was received.
 - Every message is filed, even if it's the same as an earlier one. Readings with the same timestamp go by the server's clock.
 - RFC 5424 is followed strictly, in every element, except that a priority may have leading zeros and other elements may repeat. A `]` in a value has to be escaped, and only a space may follow the structured data, so a newline there is refused. A backslash before any other character stands for itself.
-- A length has one to nine digits and no leading zero, and nothing may come between messages.
+- A length has one to nine digits and no leading zero. Any number of CR and LF bytes may come before it, or at the end of a connection, and nothing else may.
 - A set-aside message is kept whole, or its first 1 KiB if it was too long. It's shown with U+FFFD for bytes that aren't UTF-8.
-- A connection is closed after 48 hours of silence, or 5 minutes in the middle of a message. The part that came is set aside.
+- A connection is closed after 48 hours of silence, or 5 minutes in the middle of a message. The part that came is set aside. A line ending between messages doesn't begin one.
 - A connection that begins as HTTP, TLS or STUN does is closed with nothing filed, even if that looks like a length and a message, so that a web page can't file readings. This and a bad length are the exceptions to rule 5. What came before it could be recognized may be set aside, depending on how it was split, which is the one exception to rule 1.
 - While the disk is full or failing, messages wait and are saved once it works again. Their connections wait too, and when there's no room for more, new ones are turned away and their messages are lost. Syslog has no acknowledgment, so a crash loses those that weren't saved yet. So does a shutdown, if it can't read and save them within about 7 seconds.

@@ -7,7 +7,7 @@ import server/rules
 import ./frames
 import ./outcomes { judge, set_aside }
 import ./state { database, Arrival, Batch, State }
-import ./streams { end_of_frames, frame_after }
+import ./streams { frame_after, is_in_gap }
 
 const max_batch_size = 1000
 
@@ -88,10 +88,11 @@ pub fn handle_connection(edit connection: listener.Connection) {
   }
 }
 
-// Whether just the frames that were saved have been taken from the connection.
+// Whether all that's been taken from the connection is the frames that were saved, and line
+// endings.
 spec fn Sender.is_in_step(self, connection: listener.Connection) -> Bool {
   connection.has_lost_nothing()
-    and end_of_frames(connection.received, @saved_count) == some(connection.consumed.size)
+    and is_in_gap(connection.received, @saved_count, connection.consumed.size)
 }
 
 // Whether `batch` is the outcomes of the frames after those that were saved, each with its number.
@@ -121,9 +122,7 @@ fn Sender.next_batch(self, connection: listener.Connection) -> (Batch, Size?) {
     result.0.is_empty() == (frame_after(stream, @saved_count) is none)
   }
 
-  claim if is_in_step and result.1 is some(size) {
-    end_of_frames(stream, count) == some(start + size)
-  }
+  claim if is_in_step and result.1 is some(size) { is_in_gap(stream, count, start + size) }
 
   claim if is_in_step and result.1 is none {
     count > 0 and frame_after(stream, count - 1)?.problem == some(:bad_length)
@@ -133,17 +132,19 @@ fn Sender.next_batch(self, connection: listener.Connection) -> (Batch, Size?) {
   while batch.size < max_batch_size and size < connection.buffered().size {
     // The batch so far is the stream's next frames, and `size` is where they end.
     invariant if is_in_step { @is_next(batch, stream) }
-    invariant if is_in_step {
-      end_of_frames(stream, @saved_count + batch.size) == some(start + size)
-    }
+    invariant if is_in_step { is_in_gap(stream, @saved_count + batch.size, start + size) }
 
-    prove if is_in_step { stream[start + size..] == connection.buffered()[size..] }
-    frame = frames.first(connection.buffered()[size..]) else break
+    rest = connection.buffered()[size..]
+    gap = frames.gap_size(rest)
+    prove if is_in_step { stream[start + size..] == rest }
+    proof streams.next_frame(stream, @saved_count + batch.size, start + size)
+    frame = frames.first(rest[gap..]) else break
     batch.push((@arrival(batch.size), judge(frame, @address)))
     if frame.problem is some(:bad_length) { return (batch, none) }
-    size += frame.size
+    size += gap + frame.size
   }
 
+  proof streams.next_frame(stream, @saved_count + batch.size, start + size)
   (batch, size)
 }
 
@@ -151,6 +152,8 @@ pub fn on_end(_socket: net.Conn, _reason: listener.EndReason) {}
 
 // If the connection ends first, the part of a message that came is set aside.
 fn wait_for_more(edit connection: listener.Connection, edit sender: Sender) {
+  // A line ending that was left in the buffer would be timed, and set aside, as part of a message.
+  connection.skip(frames.gap_size(connection.buffered()))
   connection.mark_idle()
   connection.fill_buffer() catch end {
     if connection.buffered_size() > 0 {

@@ -7,6 +7,7 @@ const max_message_size = 65_536
 const max_length_digits = 9
 const kept_of_long_message = 1024
 const digits = ascii_set_where(byte => byte is '0'..='9')
+const line_endings = ascii_set("\r\n")
 
 // - With no problem, `bytes` is the message.
 // - If it's `:too_long`, `bytes` is the message's start, and the rest may not have arrived yet.
@@ -18,7 +19,11 @@ pub data Frame {
   size: Size,  // how much of the stream it takes, with its length
 }
 
-// Returns the frame that `input` begins with, or none if more has to arrive first.
+// How many CRs and LFs `input` begins with. Before a length, they're part of no frame.
+pub fn gap_size(input: [u8]) -> Size { input.skip(0, line_endings) }
+
+// Returns the frame that `input` begins with, or none if more has to arrive first. Pass over any
+// gap before you call this.
 pub fn first(input: [u8]) -> Frame? {
   // A message is never made from anything but its own bytes, all of them.
   claim if result is some(frame) and frame.problem is none {

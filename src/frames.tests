@@ -9,7 +9,7 @@ test "there's no frame until all of it has arrived" {
 test "a bad length ends at its first wrong byte" {
   (input, bytes) = each(
     ("<134>1 -", "<"),
-    ("\n1 a", "\n"),
+    ("1\n a", "1\n"),
     (" 1 a", " "),
     ("0 ", "0"),
     ("01 a", "0"),

@@ -258,7 +258,7 @@ test "a message that's too long is set aside once, even if the rest of it never 
 test "a bad length closes the connection, and the sensor can start again" {
   with_server(() => {
     connect("sensor")
-    expect not send("sensor", report("vase", "41") + "\n" + report("vase", "1"))
+    expect not send("sensor", report("vase", "41") + "x" + report("vase", "1"))
 
     connect("sensor")
     expect send("sensor", report("vase", "42"))

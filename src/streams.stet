@@ -9,19 +9,36 @@ pub spec fn frame_after(stream: [u8], count: Int) -> Frame? {
 
 // Where the first `count` frames end. That's past the end of the stream if the last is too long
 // and is still arriving. Nothing comes after a bad length.
-pub spec fn end_of_frames(stream: [u8], count: Int) -> Int? {
+spec fn end_of_frames(stream: [u8], count: Int) -> Int? {
   if count <= 0 { return 0 }
   start = past_line_endings(stream, try end_of_frames(stream, count - 1))
   frame = try frame_at(stream, start)
   if frame.problem is some(:bad_length) { none } else { start + frame.size }
 }
 
-pub spec fn past_line_endings(stream: [u8], at: Int) -> Int {
+// Whether only line endings come between the end of the first `count` frames and `at`.
+pub spec fn is_in_gap(stream: [u8], count: Int, at: Int) -> Bool {
+  end_of_frames(stream, count) is some(end) and end <= at <= past_line_endings(stream, end)
+}
+
+spec fn past_line_endings(stream: [u8], at: Int) -> Int {
   if 0 <= at <= stream.size { stream.skip(at, ascii_set("\r\n")) } else { at }
 }
 
 pub spec fn frame_at(stream: [u8], start: Int) -> Frame? {
   if 0 <= start <= stream.size { leading_frame(stream[start..]) } else { none }
+}
+
+// The next frame can be found from anywhere in the gap before it.
+pub proof fn next_frame(stream: [u8], count: Int, at: Int) {
+  claim if count >= 0 and is_in_gap(stream, count, at) and 0 <= at <= stream.size {
+    rest = stream[at..]
+    gap = rest.skip(0, ascii_set("\r\n"))
+    frame_after(stream, count) == leading_frame(rest[gap..])
+      and if leading_frame(rest[gap..]) is some(frame) and frame.problem is not some(:bad_length) {
+        is_in_gap(stream, count + 1, at + gap + frame.size)
+      }
+  }
 }
 
 // **Split or packed.** Wherever a stream is cut, each frame that's found in the part before the cut
@@ -30,6 +47,10 @@ pub proof fn cuts_change_nothing(arrived: [u8], whole: [u8], count: Int) {
   require arrived.is_prefix_of(whole)
 
   claim if end_of_frames(arrived, count) is some(end) { end_of_frames(whole, count) == some(end) }
+  claim every at: Int {
+    if is_in_gap(arrived, count, at) { is_in_gap(whole, count, at) }
+  }
+
   claim if frame_after(arrived, count) is some(frame) { frame_after(whole, count) == some(frame) }
 
   if count > 0 { cuts_change_nothing(arrived, whole, count - 1) }

@@ -91,6 +91,7 @@ def send_extremes():
         + report("large", 2, 2, size=65_537)
         + report("large", 3, 3, size=50_000_000)
         + framed(b"x") * 10_000
+        + b"\r\n" * 25_000_000
         + report("large", 4, 4)
     )
 

@@ -402,6 +402,19 @@ test "line endings inside a count aren't passed over" {
   })
 }
 
+test "a message may end with one line ending, and keeps it if it's set aside" {
+  pace = each(Pace.all)
+  messages = [("41", "\n"), ("42", "\r\n"), ("43", "\n\n"), ("44", "\nx"), ("101", "\n")].map(
+    ((humidity, ending)) => unframed(report("vase", humidity)) + ending
+  )
+  with_server(() => {
+    expect connect_and_send("sensor", messages.map(message => framed(message)).join(""), pace)
+    expect humidities("vase") == ["41.00", "42.00"]
+    expect reasons() == ["bad_structured_data", "bad_structured_data", "humidity_out_of_range"]
+    expect kept_messages() == messages[2..]
+  })
+}
+
 test "a sensor that goes quiet after a line ending still has 48 hours" {
   pace = each(Pace.all)
   stream = each("\r", report("vase", "41") + "\n")

@@ -35,17 +35,23 @@ spec fn is_name(name: [u8]) -> Bool {
   1 <= name.size <= 32 and every byte in name { '!' <= byte <= '~' and byte is not '=' | ']' | '"' }
 }
 
-// Whether `input` is these elements, by themselves or before a space and any free text.
+// The RFC lets the structured data end the message, or have a space and any free text after it.
+// A sensor may also end the message there with one line ending.
+pub spec fn is_tail(tail: [u8]) -> Bool {
+  tail.size == 0 or tail.starts_with(" ") or tail == "\n" or tail == "\r\n"
+}
+
+// Whether `input` is these elements and a tail.
 pub spec fn spells(input: [u8], elements: [Element]) -> Bool {
   (every element in elements { has_valid_names(element) })
     and input.starts_with(written(elements))
-    and input.get(written(elements).size) is none | some(' ')
+    and is_tail(input[written(elements).size..])
 }
 
 // The same, but apart from any backslashes.
 pub spec fn loosely_spells(input: [u8], elements: [Element]) -> Bool {
   bare(input).starts_with(bare(written(elements)))
-    and bare(input).get(bare(written(elements)).size) is none | some(' ')
+    and is_tail(bare(input)[bare(written(elements)).size..])
 }
 
 // ## Reading it

@@ -51,6 +51,16 @@ test "malformed structured data is refused" {
   expect parsed(input) fails :bad_structured_data
 }
 
+test "only free text or one line ending may follow the structured data" {
+  (start, shown) = each(("-", ""), ("[a]", "a()"), (`[a][b c="d"]`, "a() b(c=d)"))
+  tail = List.filled_by(each(0..=3), _ => each("\r", "\n", " ", "\t", "\0", "x", `\`, "[")).join("")
+  if tail is "" | "\n" | "\r\n" or tail.starts_with(" ") {
+    expect parsed(start + tail) == shown
+  } else {
+    expect parsed(start + tail) fails :bad_structured_data
+  }
+}
+
 test "a name has at most 32 bytes" {
   name = "n".repeat(32)
   expect parsed("[{name} {name}=\"\"]") == "{name}({name}=)"

@@ -31,7 +31,7 @@ pub data Draft {
   process_id: List<u8>,
   message_id: List<u8>,
   elements: List<Element>,
-  free_text: List<u8>?,
+  tail: List<u8>,  // all that follows the structured data
 }
 
 pub spec fn Draft.written(self) -> [u8] { @written_from(0) }
@@ -41,7 +41,7 @@ spec fn Draft.written_from(self, position: Int) -> [u8] {
   decreases 6 - position
 
   if position < 6 { return @field(position) + " " + @written_from(position + 1) }
-  structured_data.written(@elements) + if @free_text is some(text) { " " + text } else { [] }
+  structured_data.written(@elements) + @tail
 }
 
 spec fn Draft.field(self, position: Int) -> [u8] {
@@ -55,7 +55,8 @@ spec fn Draft.field(self, position: Int) -> [u8] {
   }
 }
 
-// Whether it follows the RFC, which puts no limit on what the values and the free text hold.
+// Whether it follows the RFC, apart from any line ending. The values and the free text may hold
+// anything.
 pub spec fn Draft.is_valid(self) -> Bool {
   @priority.size <= 3
     and @priority.parse_digits(10) is some(number)
@@ -69,6 +70,7 @@ pub spec fn Draft.is_valid(self) -> Bool {
     and @process_id.size <= 128
     and is_field(@message_id)
     and @message_id.size <= 32
+    and structured_data.is_tail(@tail)
     and every element in @elements { structured_data.has_valid_names(element) }
 }
 
@@ -254,7 +256,7 @@ pub proof fn a_real_message_is_a_draft(draft: Draft) {
     and element.parameters is [parameter]
     and parameter.name == "b"
     and parameter.value == `"]`
-  require draft.free_text is some(text) and text == "hi"
+  require draft.tail == " hi"
 
   claim draft.is_valid()
   claim draft.written() == `<134>1 2027-01-06T10:00:00+01:00 case-4 hygro - - [a@1 b="\"\]"] hi`

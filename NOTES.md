@@ -24,9 +24,9 @@
 - A humidity is a plain decimal, with no exponent, plus sign or unit. It's rounded to two places, with a half going up, after its range is checked.
 - A timestamp is believed even if it's far in the past or the future. It's shown in UTC, beside the time that the message was received.
 - Every message is filed, even if it's the same as an earlier one. Readings with the same timestamp go by the server's clock.
-- RFC 5424 is followed strictly, in every element, except that a priority may have leading zeros and other elements may repeat. A `]` in a value has to be escaped, and only a space may follow the structured data, so a newline there is refused. A backslash before any other character stands for itself.
+- RFC 5424 is followed strictly, in every element, except that a priority may have leading zeros and other elements may repeat. A `]` in a value has to be escaped. Only a space may follow the structured data, or one LF or one CR LF that ends the message. A backslash before any other character stands for itself.
 - A length has one to nine digits and no leading zero. Any number of CR and LF bytes may come before it, or at the end of a connection, and nothing else may.
-- A set-aside message is kept whole, or its first 1 KiB if it was too long. It's shown with U+FFFD for bytes that aren't UTF-8.
+- A set-aside message is kept whole, with any line ending that its count takes in, or its first 1 KiB if it was too long. It's shown with U+FFFD for bytes that aren't UTF-8.
 - A connection is closed after 48 hours of silence, or 5 minutes in the middle of a message. The part that came is set aside. A line ending between messages doesn't begin one.
 - A connection that begins as HTTP, TLS or STUN does is closed with nothing filed, even if that looks like a length and a message, so that a web page can't file readings. This and a bad length are the exceptions to rule 5. What came before it could be recognized may be set aside, depending on how it was split, which is the one exception to rule 1.
 - While the disk is full or failing, messages wait and are saved once it works again. Their connections wait too, and when there's no room for more, new ones are turned away and their messages are lost. Syslog has no acknowledgment, so a crash loses those that weren't saved yet. So does a shutdown, if it can't read and save them within about 7 seconds.

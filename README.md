@@ -12,7 +12,7 @@ A sensor puts the artwork, and the relative humidity in percent, in a `chamber@3
 
     98 <134>1 2027-01-06T10:00:00+01:00 case-4 hygro - - [chamber@32473 artwork="1924.7" humidity="48.5"]
 
-Every message needs its length. Line endings between messages are passed over. To send one by hand:
+Every message needs its length. Line endings between messages are passed over, and the length may take in one LF or CR LF straight after the last `]`. To send one by hand:
 
     logger --tcp --octet-count --rfc5424 --server 127.0.0.1 --port 6601 --sd-id chamber@32473 \
       --sd-param 'artwork="1924.7"' --sd-param 'humidity="48.5"' reading
@@ -34,7 +34,7 @@ The proofs cover the way from a connection's bytes to the stored history. They t
 
 - **Split or packed** (src/streams.stet, src/collector.stet). However a connection's bytes are cut into reads, its messages come out the same, in order, with none skipped or repeated. Each is saved before the server waits for the next. This assumes that the listener hands over a connection that hasn't been read from.
 - **Later messages.** A bad or overlong message doesn't hide the ones after it, and nor do line endings between them. A byte inside a message's count is never passed over as one. No input can crash or hang the parsers. The server only gives up a connection after a bad length, a failed read or a failed save.
-- **From bytes to a reading** (src/outcomes.stet). Take a message of up to 64 KiB that follows RFC 5424 and escapes every `"`, `\` and `]` in its values. It's filed if, and only if, it has a timestamp and one `chamber@32473` element with one clear artwork and one believable humidity. The reading has exactly that artwork and that time, whatever else the message holds. Which identifiers are clear is proved for ASCII, and only tested for other characters.
+- **From bytes to a reading** (src/outcomes.stet). Take a message of up to 64 KiB that follows RFC 5424 and escapes every `"`, `\` and `]` in its values. It may also end with one LF or CR LF after its structured data. It's filed if, and only if, it has a timestamp and one `chamber@32473` element with one clear artwork and one believable humidity. The reading has exactly that artwork and that time, whatever else the message holds. Which identifiers are clear is proved for ASCII, and only tested for other characters.
 - **Nothing is made up.** For any other message, less is proved: if it's filed, its artwork, humidity and timestamp are the ones in its text, leaving backslashes aside. So for a message with a lone backslash, as in `C:\new`, it's only tested that the backslash is kept and that its other escapes still work.
 - **The humidity** (src/readings.stet). It's believable if, and only if, it's a plain decimal from 0 to 100. It's filed to the nearest hundredth, with a half going up.
 - **Reasons.** A message that isn't filed is set aside as it came, or its first 1 KiB if it was too long. If it could be parsed, its reason is a fault that it really has. It's only tested that a malformed message is refused, and with the right reason.

@@ -57,7 +57,8 @@ pub spec fn loosely_spells(input: [u8], elements: [Element]) -> Bool {
 // ## Reading it
 
 // Parses the structured data that `input` begins with. Free text may follow it after a space, and
-// is never looked at, whatever brackets it has.
+// is never looked at, whatever brackets it has. Or one line ending may follow it, and end the
+// input.
 pub fn parse(input: [u8]) -> List<Element> {
   // **Elements.** They're read back as the sensor meant them, whatever their values hold.
   claim every meant: List<Element> {
@@ -109,7 +110,8 @@ pub fn parse(input: [u8]) -> List<Element> {
   }
 
   prove bare(input) == bare(written(elements)) + bare(rest)
-  if not rest.is_empty() and not rest.starts_with(" ") { fail Reason.bad_structured_data }
+  is_at_end = rest.is_empty() or rest == "\n" or rest == "\r\n"
+  if not is_at_end and not rest.starts_with(" ") { fail Reason.bad_structured_data }
   elements
 }
 

@@ -315,43 +315,6 @@ test "a message may pause for four minutes at a time" {
   })
 }
 
-test "a web page can't have its visitor's browser file a reading" {
-  method = each("POST", "23")  // The second is also the length of what comes before the body.
-  with_server(() => {
-    connect("browser")
-    expect not send("browser", "{method} / HTTP/1.1\r\nHost: a\r\n\r\n" + report("vase", "1"))
-    expect humidities("vase") == [] and reasons() == []
-  })
-}
-
-test "a request that comes in pieces files nothing, though its start may be set aside" {
-  request = "POST / HTTP/1.1\r\nHost: a\r\n\r\n" + report("vase", "1")
-  with_server(() => {
-    connect("browser")
-    expect not send("browser", request[..4])
-    expect humidities("vase") == [] and reasons() == ["bad_length"]
-  })
-}
-
-test "a request whose first line is a frame files nothing, wherever it's cut" {
-  request = "23 / HTTP/1.1\r\nHost: a\r\n\r\n" + report("vase", "1")
-  cut = each(1..30)
-  with_server(() => {
-    connect("browser")
-    expect not (send("browser", request[..cut]) and send("browser", request[cut..]))
-    expect humidities("vase") == [] and reasons() == []
-  })
-}
-
-test "a message that only mentions HTTP is filed" {
-  message = report("vase", "41").cut(' ').1 else ""
-  with_server(() => {
-    connect("sensor")
-    expect send("sensor", framed("{message} GET / HTTP/1.1\r\n"))
-    expect humidities("vase") == ["41.00"]
-  })
-}
-
 test "sensors that send at the same time don't get mixed up" {
   with_server(() => {
     _ = simulate(only: [], () => tasks.map_index(3, i => {
@@ -425,6 +388,85 @@ test "a sensor that goes quiet after a line ending still has 48 hours" {
     wait(2h, jumps: 5)
     expect not send("sensor", "")
     expect reasons() == []
+  })
+}
+
+// ## A connection's first bytes
+
+const tls_greeting: List<u8> = [22, 3, 1, 2, 0, 1, 0, 1, 252, 3, 3]
+
+test "a web request or a TLS greeting is a bad length" {
+  pace = each(Pace.all)
+  with_server(() => {
+    expect not connect_and_send("web", "GET / HTTP/1.1\r\n\r\n" + report("vase", "41"), pace)
+    expect not connect_and_send("tls", tls_greeting, pace)
+    expect humidities("vase") == []
+    expect reasons() == ["bad_length", "bad_length"] and kept_messages() == ["G", "\u{16}"]
+  })
+}
+
+test "a first message that looks like a request line doesn't stop the next from being filed" {
+  pace = each(Pace.all)
+  with_server(() => {
+    expect connect_and_send("sensor", "12 x HTTP/1.1\r\n" + report("vase", "41"), pace)
+    expect humidities("vase") == ["41.00"]
+    expect reasons() == ["bad_header"] and kept_messages() == ["x HTTP/1.1\r\n"]
+  })
+}
+
+test "a message that begins with a slash closes the connection, but only if it's the first" {
+  pace = each(Pace.all)
+  request_line = "12 / HTTP/1.1\r\n"
+  with_server(() => {
+    expect not connect_and_send("first", request_line + report("vase", "41"), pace)
+    expect humidities("vase") == [] and reasons() == ["bad_header"]
+
+    long_path = framed("/".pad_end(70_000, 'a'))
+    expect not connect_and_send("second", long_path + report("vase", "42"), pace)
+    expect humidities("vase") == [] and reasons() == ["bad_header", "too_long"]
+
+    stream = report("vase", "43") + request_line + report("vase", "44")
+    expect connect_and_send("third", stream, pace)
+    expect humidities("vase") == ["43.00", "44.00"]
+    expect reasons() == ["bad_header", "too_long", "bad_header"]
+  })
+}
+
+test "a web page can't have its visitor's browser file a reading" {
+  // The second method is also the length of what comes before the body.
+  (method, reason) = each(("POST", "bad_length"), ("23", "bad_header"))
+  with_server(() => {
+    connect("browser")
+    expect not send("browser", "{method} / HTTP/1.1\r\nHost: a\r\n\r\n" + report("vase", "1"))
+    expect humidities("vase") == [] and reasons() == [reason]
+  })
+}
+
+test "a request that comes in pieces files nothing, and its start is set aside" {
+  request = "POST / HTTP/1.1\r\nHost: a\r\n\r\n" + report("vase", "1")
+  with_server(() => {
+    connect("browser")
+    expect not send("browser", request[..4])
+    expect humidities("vase") == [] and reasons() == ["bad_length"]
+  })
+}
+
+test "a request whose first line is a frame files nothing, wherever it's cut" {
+  request = "23 / HTTP/1.1\r\nHost: a\r\n\r\n" + report("vase", "1")
+  cut = each(1..30)
+  with_server(() => {
+    connect("browser")
+    expect not (send("browser", request[..cut]) and send("browser", request[cut..]))
+    expect humidities("vase") == [] and reasons() == ["bad_header"]
+  })
+}
+
+test "a message that only mentions HTTP is filed" {
+  message = report("vase", "41").cut(' ').1 else ""
+  with_server(() => {
+    connect("sensor")
+    expect send("sensor", framed("{message} GET / HTTP/1.1\r\n"))
+    expect humidities("vase") == ["41.00"]
   })
 }
 

@@ -7,7 +7,7 @@ import server/rules
 import ./frames
 import ./outcomes { judge, set_aside }
 import ./state { database, Arrival, Batch, State }
-import ./streams { frame_after, is_in_gap }
+import ./streams { frame_after, is_in_gap, is_last, is_web_request }
 
 const max_batch_size = 1000
 
@@ -47,7 +47,13 @@ pub fn handle_connection(edit connection: listener.Connection) {
     if is_new { frame_after(source.received, sender.saved_count) is none }
   }
 
-  // **Later messages.** It only ends after a bad length, or if it can't read or save.
+  // **Web pages.** Nothing in a web request is filed, whatever its method, headers and body are.
+  claim before Sender.save(_, batch, source) {
+    if is_new and is_web_request(source.received) { files_nothing(batch) }
+  }
+
+  // **Later messages.** It only ends after a bad length or a first message that begins with a
+  // slash, or if it can't read or save.
   claim if fails {
     listener.Connection.fill_buffer failed _
       or listener.Connection.read_some failed _
@@ -56,7 +62,7 @@ pub fn handle_connection(edit connection: listener.Connection) {
 
   claim if is_new and succeeds {
     any count: Size {
-      frame_after(connection.received, count)?.problem == some(:bad_length)
+      frame_after(connection.received, count) is some(frame) and is_last(frame, count)
     }
   }
 
@@ -105,6 +111,10 @@ spec fn Sender.is_next(self, batch: Batch, stream: [u8]) -> Bool {
   }
 }
 
+spec fn files_nothing(batch: Batch) -> Bool {
+  every (_, outcome) in batch { outcome is :set_aside(_) }
+}
+
 spec fn is_cut_off(batch: Batch) -> Bool {
   batch is [(_, :set_aside(message))] and message.reason == :cut_off
 }
@@ -125,7 +135,7 @@ fn Sender.next_batch(self, connection: listener.Connection) -> (Batch, Size?) {
   claim if is_in_step and result.1 is some(size) { is_in_gap(stream, count, start + size) }
 
   claim if is_in_step and result.1 is none {
-    count > 0 and frame_after(stream, count - 1)?.problem == some(:bad_length)
+    count > 0 and frame_after(stream, count - 1) is some(frame) and is_last(frame, count - 1)
   }
 
   var batch: Batch = [], size = 0

@@ -8,12 +8,17 @@ pub spec fn frame_after(stream: [u8], count: Int) -> Frame? {
 }
 
 // Where the first `count` frames end. That's past the end of the stream if the last is too long
-// and is still arriving. Nothing comes after a bad length.
+// and is still arriving. Nothing comes after a frame that's the last.
 spec fn end_of_frames(stream: [u8], count: Int) -> Int? {
   if count <= 0 { return 0 }
   start = past_line_endings(stream, try end_of_frames(stream, count - 1))
   frame = try frame_at(stream, start)
-  if frame.problem is some(:bad_length) { none } else { start + frame.size }
+  if is_last(frame, count - 1) { none } else { start + frame.size }
+}
+
+// Whether a frame that has `count` others before it ends the connection.
+pub spec fn is_last(frame: Frame, count: Int) -> Bool {
+  frame.problem is some(:bad_length) or (count == 0 and frame.bytes.starts_with("/"))
 }
 
 // Whether only line endings come between the end of the first `count` frames and `at`.
@@ -35,7 +40,7 @@ pub proof fn next_frame(stream: [u8], count: Int, at: Int) {
     rest = stream[at..]
     gap = rest.skip(0, ascii_set("\r\n"))
     frame_after(stream, count) == leading_frame(rest[gap..])
-      and if leading_frame(rest[gap..]) is some(frame) and frame.problem is not some(:bad_length) {
+      and if leading_frame(rest[gap..]) is some(frame) and not is_last(frame, count) {
         is_in_gap(stream, count + 1, at + gap + frame.size)
       }
   }
@@ -68,16 +73,19 @@ spec fn written(sent: Sent) -> [u8] { sent.gap + framed(sent.message) }
 
 // **Later messages.** Each message that a sensor sends is found in its turn, with just its own
 // bytes. That's so whatever the ones before it hold, even if they're too long, and whatever line
-// endings come between them.
+// endings come between them. Only a first message that begins with a slash hides the rest.
 pub proof fn messages_read_back(stream: [u8], all_sent: [Sent], count: Int) {
   require every sent in all_sent { sent.is_valid() }
   require stream.starts_with(all_sent.flat_map(written))
   require 0 <= count < all_sent.size
+  require count == 0 or not all_sent[0].message.starts_with("/")
 
   spec sent = all_sent[count]
 
   claim frame_after(stream, count) is some(frame) and is_frame_of(frame, sent.message)
-  claim end_of_frames(stream, count + 1) == some(all_sent[..count + 1].flat_map(written).size)
+  claim if not all_sent[0].message.starts_with("/") {
+    end_of_frames(stream, count + 1) == some(all_sent[..count + 1].flat_map(written).size)
+  }
 
   if count > 0 { messages_read_back(stream, all_sent, count - 1) }
   spec end = all_sent[..count].flat_map(written).size
@@ -113,4 +121,9 @@ proof fn one_reads_back(stream: [u8], message: [u8]) {
   spec length = decimal(message.size)
   prove length.size <= 9 and length[0] != '0'
   prove stream[..length.size] == length and stream[length.size] == ' '
+}
+
+// A page can choose its request's method and all that follows, but the path begins with a slash.
+pub spec fn is_web_request(stream: [u8]) -> Bool {
+  stream.cut(' ').1 is some(path) and path.starts_with("/")
 }

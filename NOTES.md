@@ -9,13 +9,14 @@
 - REVIEWS.md has further choices for the owner, such as names that look alike and a newline between messages.
 
 ## Rules that must always hold
-1. A message comes out the same whether it arrives whole, split across reads or packed together with others.
+1. A message comes out the same whether it arrives whole, split across reads or packed together with others. What's filed and what's set aside never depend on that.
 2. An escaped quote, backslash or closing bracket never ends a value early.
 3. A reading is filed only under the artwork that its message names, with the sensor's own timestamp.
 4. A message with no clear artwork or no believable humidity is never filed. It's set aside with a reason.
-5. A message that's set aside doesn't stop the ones after it from being filed.
+5. A message that's set aside doesn't stop the ones after it from being filed. The only exceptions are a bad length, and a connection's first message if it begins with `/`.
 6. Once I've seen a reading in the history, it's never changed or lost, even if the power fails.
 7. Line endings between messages change nothing, and a byte inside a message's count is never passed over as one.
+8. A web page can't file a reading.
 
 ## Other rules
 - A message has one `chamber@32473` element, with `artwork` and `humidity` once each. A repeat is set aside even if it agrees. Other elements, other parameters and the free text are ignored.
@@ -28,5 +29,5 @@
 - A length has one to nine digits and no leading zero. Any number of CR and LF bytes may come before it, or at the end of a connection, and nothing else may.
 - A set-aside message is kept whole, with any line ending that its count takes in, or its first 1 KiB if it was too long. It's shown with U+FFFD for bytes that aren't UTF-8.
 - A connection is closed after 48 hours of silence, or 5 minutes in the middle of a message. The part that came is set aside. A line ending between messages doesn't begin one.
-- A connection that begins as HTTP, TLS or STUN does is closed with nothing filed, even if that looks like a length and a message, so that a web page can't file readings. This and a bad length are the exceptions to rule 5. What came before it could be recognized may be set aside, depending on how it was split, which is the one exception to rule 1.
+- A connection's first bytes go by the same rules as any others, so a web request or a TLS greeting is a bad length. A first message that begins with `/` closes the connection even if line endings came before it, and as soon as its first 1 KiB has come if it's too long.
 - While the disk is full or failing, messages wait and are saved once it works again. Their connections wait too, and when there's no room for more, new ones are turned away and their messages are lost. Syslog has no acknowledgment, so a crash loses those that weren't saved yet. So does a shutdown, if it can't read and save them within about 7 seconds.

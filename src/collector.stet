@@ -19,6 +19,9 @@ pub const options: listener.Options = listener.Options {
   shutdown_timeout: 8s,
   files_per_connection: 0,
   memory_per_connection: 512 << 10,
+  // Without this, the listener drops first bytes that look like HTTP, TLS or STUN, depending on how
+  // they're split. `frames.ends_connection` keeps web pages out instead.
+  http: true,
 }
 
 // `saved_count` is how many of the connection's messages have been saved.
@@ -120,7 +123,7 @@ spec fn is_cut_off(batch: Batch) -> Bool {
 }
 
 // The messages that have already arrived are saved together, before any wait for more. This returns
-// them, and how much of the stream they take, or none if the last has a bad length.
+// them, and how much of the stream they take, or none if the last ends the connection.
 fn Sender.next_batch(self, connection: listener.Connection) -> (Batch, Size?) {
   spec stream = connection.received
   spec start = connection.consumed.size
@@ -128,6 +131,7 @@ fn Sender.next_batch(self, connection: listener.Connection) -> (Batch, Size?) {
   spec count = @saved_count + result.0.size
 
   claim if is_in_step { @is_next(result.0, stream) }
+  claim if is_in_step and is_web_request(stream) { files_nothing(result.0) }
   claim if is_in_step {
     result.0.is_empty() == (frame_after(stream, @saved_count) is none)
   }
@@ -142,6 +146,7 @@ fn Sender.next_batch(self, connection: listener.Connection) -> (Batch, Size?) {
   while batch.size < max_batch_size and size < connection.buffered().size {
     // The batch so far is the stream's next frames, and `size` is where they end.
     invariant if is_in_step { @is_next(batch, stream) }
+    invariant if is_in_step and is_web_request(stream) { files_nothing(batch) }
     invariant if is_in_step { is_in_gap(stream, @saved_count + batch.size, start + size) }
 
     rest = connection.buffered()[size..]
@@ -149,8 +154,14 @@ fn Sender.next_batch(self, connection: listener.Connection) -> (Batch, Size?) {
     prove if is_in_step { stream[start + size..] == rest }
     proof streams.next_frame(stream, @saved_count + batch.size, start + size)
     frame = frames.first(rest[gap..]) else break
+    is_first = @saved_count == 0 and batch.is_empty()
+    prove if is_in_step {
+      frame_after(stream, @saved_count + batch.size) == some(frame)
+    }
+
+    proof streams.web_request_has_no_message(stream, @saved_count + batch.size)
     batch.push((@arrival(batch.size), judge(frame, @address)))
-    if frame.problem is some(:bad_length) { return (batch, none) }
+    if frames.ends_connection(frame, is_first) { return (batch, none) }
     size += gap + frame.size
   }
 

@@ -54,6 +54,12 @@ pub fn first(input: [u8]) -> Frame? {
 
 fn bad_length(bytes: [u8]) -> Frame { Frame { bytes, problem: :bad_length, size: bytes.size } }
 
+// A web page can have its visitor's browser send a request to any port. A method made of digits
+// would pass for a length, and then the path, which begins with a slash, is the first message.
+pub fn ends_connection(frame: Frame, is_first: Bool) -> Bool {
+  frame.problem is some(:bad_length) or (is_first and frame.bytes.starts_with("/"))
+}
+
 // What `first` finds, for a stream of any size.
 pub spec fn leading_frame(stream: [u8]) -> Frame? {
   digit_count = length_digits(stream)
@@ -92,6 +98,21 @@ pub proof fn later_bytes_change_nothing(arrived: [u8], longer: [u8]) {
   require arrived.is_prefix_of(longer)
 
   claim if first(arrived) is some(frame) { first(longer) == some(frame) }
+}
+
+pub proof fn message_follows_first_space(stream: [u8], space: Int) {
+  require 0 <= space < stream.size - 1, stream[space] == ' '
+  require every i in 0..space { stream[i] != ' ' }
+
+  claim if leading_frame(stream) is some(frame) and frame.problem is not some(:bad_length) {
+    frame.bytes.size > 0 and frame.bytes[0] == stream[space + 1]
+  }
+
+  spec digit_count = length_digits(stream)
+  prove digit_count <= space
+  prove if digit_count > 0 { value_of_digits(stream[..digit_count], 10) > 0 } by {
+    one_decimal(stream[..digit_count])
+  }
 }
 
 // A message that has all arrived is found, whatever it holds and whatever follows it.

@@ -25,6 +25,9 @@ pub fn judge(frame: Frame, sender: Text?) -> Outcome {
     }
   }
 
+  // A web request's path is never filed.
+  claim if frame.bytes.starts_with("/") { result is :set_aside(_) }
+
   // A frame that has a problem is never filed, and what's set aside is kept as it came.
   claim if frame.problem is some(reason) { result is :set_aside(kept) and kept.reason == reason }
   claim if result is :set_aside(kept) { kept.bytes == frame.bytes and kept.sender == sender }

@@ -127,3 +127,29 @@ proof fn one_reads_back(stream: [u8], message: [u8]) {
 pub spec fn is_web_request(stream: [u8]) -> Bool {
   stream.cut(' ').1 is some(path) and path.starts_with("/")
 }
+
+// All that's found in a web request is a bad length, or its path.
+pub proof fn web_request_has_no_message(stream: [u8], count: Int) {
+  require count >= 0
+
+  claim if is_web_request(stream) and frame_after(stream, count) is some(frame) {
+    is_last(frame, 0)
+  }
+
+  claim if is_web_request(stream) and count > 0 { end_of_frames(stream, count) is none }
+
+  if count > 0 { web_request_has_no_message(stream, count - 1) }
+  if is_web_request(stream) { path_comes_first(stream, past_line_endings(stream, 0)) }
+}
+
+proof fn path_comes_first(stream: [u8], start: Int) {
+  require is_web_request(stream), 0 <= start <= stream.size
+  require every i in 0..start { stream[i] != ' ' }
+
+  claim if leading_frame(stream[start..]) is some(frame) { is_last(frame, 0) }
+
+  spec space = stream.cut(' ').0.size
+  prove start <= space and stream[space] == ' ' and stream[space + 1] == '/'
+  prove every i in 0..space { stream[i] != ' ' }
+  frames.message_follows_first_space(stream[start..], space - start)
+}

@@ -133,6 +133,8 @@ pub fn parse(input: [u8]) -> Message {
     if draft.is_sent_as(input) { succeeds and draft.is_read_as(result) }
   }
 
+  claim if succeeds { input.starts_with("<") }
+
   // In any input at all, the timestamp and the elements come from their own places.
   claim if succeeds and result.timestamp is some(moment) {
     stands_for(after_spaces(input, 1).cut(' ').0, moment)

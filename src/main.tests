@@ -60,6 +60,23 @@ test "a request for a history has to name an artwork, and its period has to be r
   })
 }
 
+test "a listing refuses a parameter that it doesn't have, and names it" {
+  (target, field) = each(
+    ("/readings?artwork=vase&to=2027-01-02T00:00:00Z", "to"),
+    ("/artworks?limt=", "limt"),
+    ("/set-aside?artwork=vase", "artwork"),
+    ("/readings?artwrk=vase", "artwrk"),
+  )
+  with_server(() => {
+    expect connect_and_send("sensor", report("vase", "41"), :whole)
+    reply = anonymous().get(target)
+    expect reply.status() == 400 and reply.text_at("field") == field
+
+    path = "/readings?artwork=vase&from=&before=&limit=5&cursor="
+    expect column(path, "readings", "humidity") == ["41.00"]
+  })
+}
+
 test "a request for an unclear artwork is refused, and doesn't get an empty history" {
   artwork = each("vase ", "vase\u{200b}", "n".repeat(10_000))
   with_server(() => {

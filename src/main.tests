@@ -77,6 +77,37 @@ test "a listing refuses a parameter that it doesn't have, and names it" {
   })
 }
 
+type Name = Text where it.size <= 20
+
+// This asks the server for its routes, so it covers any that's added later.
+test "every route takes its own parameters, and refuses any other" (drawn: Name, is_first: Bool) {
+  names = ["artwork", "from", "before", "limit", "cursor", "Limit", "limit[]", "limi", "", drawn]
+  with_server(() => {
+    expect scenarios.served_routes().size >= 3
+    for (_, path) in scenarios.served_routes() {
+      is_history = path == "/readings"
+      good = if is_history {
+        "artwork=vase&from=&before=&limit=5&cursor="
+      } else {
+        "limit=5&cursor="
+      }
+
+      expect anonymous().get("{path}?{good}").status() == 200
+
+      for name in names {
+        if good.split('&').any(pair => pair.cut('=').0 == name) { continue }
+        for value in ["=1", "=", ""] {
+          extra = name.percent_encode() + value
+          if extra.is_empty() { continue }
+          query = if is_first { "{extra}&{good}" } else { "{good}&{extra}" }
+          reply = anonymous().get("{path}?{query}")
+          expect reply.status() == 400 and reply.text_at("field") == name
+        }
+      }
+    }
+  })
+}
+
 test "a request for an unclear artwork is refused, and doesn't get an empty history" {
   artwork = each("vase ", "vase\u{200b}", "n".repeat(10_000))
   with_server(() => {

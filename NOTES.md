@@ -22,6 +22,7 @@
 - A message has one `chamber@32473` element, with `artwork` and `humidity` once each. A repeat is set aside even if it agrees. Other elements, other parameters and the free text are ignored.
 - An artwork needn't be registered. Its identifier is 1 to 256 bytes of UTF-8, with no space at either end and no invisible character, such as a control character, a zero-width space or joiner, a soft hyphen or a byte order mark. It's compared exactly, so `Vase` and `vase` are two artworks.
 - Asking for the history of an unclear identifier is an error, unless an earlier version filed readings under it.
+- A parameter that a listing doesn't have is reported ahead of any bad or missing one, and only the first is named. One with no name, as in `?=1`, gets 400 with no `field`.
 - A humidity is a plain decimal, with no exponent, plus sign or unit. It's rounded to two places, with a half going up, after its range is checked.
 - A timestamp is believed even if it's far in the past or the future. It's shown in UTC, beside the time that the message was received.
 - Every message is filed, even if it's the same as an earlier one. Readings with the same timestamp go by the server's clock.

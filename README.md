@@ -31,7 +31,7 @@ Open these in a browser, or fetch them. Each gives JSON.
     curl 'http://127.0.0.1:8080/readings?artwork=1924.7&from=2027-01-01T00:00:00Z&before=2027-02-01T00:00:00Z'
     curl 'http://127.0.0.1:8080/set-aside'
 
-Readings and set-aside messages come latest first. A page has up to 100 items, or up to 1,000 with `limit`. If there are more, it has a `next`, which you pass back as `cursor`.
+Readings and set-aside messages come latest first. A page has up to 100 items, or up to 1,000 with `limit`. If there are more, it has a `next`, which you pass back as `cursor`. A parameter that a listing doesn't have gets 400, even if it's empty, and the response names it in `field`.
 
 ## What's proved
 The proofs cover the way from a connection's bytes to the stored history. They take Stet's own libraries on trust, such as the store, the listener and the calendar.
@@ -50,7 +50,7 @@ The proofs cover the way from a connection's bytes to the stored history. They t
 
 ## What's only tested
 - **Keeping the data.** That a failed save is tried again, and what survives a crash, a power failure, a full disk or a shutdown. These are simulated.
-- **Seeing all of it.** That the listings leave nothing out, their order, periods and pages, and the way from a URL to the JSON.
+- **Seeing all of it.** That the listings leave nothing out, their order, periods and pages, the way from a URL to the JSON, and refusing an unknown parameter.
 - **A reading's details.** Its `sensor` and `received_at`.
 - **Connections.** Sensors that send at once, the timeouts, what's kept of a message that was cut off, and that the listener hands over first bytes that look like HTTP, TLS or STUN.
 

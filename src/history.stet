@@ -1,27 +1,48 @@
 // The HTTP routes through which conservators see the history. None of them changes anything.
 import error
+import format
 import json { Json }
-import server/http { Anyone, Request }
+import url
+import server/http { Anyone, Later, Request }
 import server/store
 import server/verbs { Verbs }
 import ./readings { Artwork, Humidity }
 import ./state { database, Arrival, ArtworkRow, ReadingKey, State }
 
 pub fn add_routes(edit router: http.Router<()>) {
-  router.read("GET /artworks", (_: Anyone, request: Request, query: PageQuery) => {
+  router.read("GET /artworks", (_: Anyone, request: Request, unread: Later<PageQuery>) => {
+    query = read_strictly(unread, request)
     database.read(request, state => list_artworks(state, query))
   })
 
-  router.read("GET /readings", (_: Anyone, request: Request, query: ReadingsQuery) => {
+  router.read("GET /readings", (_: Anyone, request: Request, unread: Later<ReadingsQuery>) => {
+    query = read_strictly(unread, request)
     database.read(request, state => {
       check_identifier(query.artwork, state.artworks)
       list_readings(state, query)
     })
   })
 
-  router.read("GET /set-aside", (_: Anyone, request: Request, query: PageQuery) => {
+  router.read("GET /set-aside", (_: Anyone, request: Request, unread: Later<PageQuery>) => {
+    query = read_strictly(unread, request)
     database.read(request, state => list_set_aside(state, query))
   })
+}
+
+// The library ignores a parameter that isn't one of the query's fields, so a misspelled filter
+// would filter nothing. The names are checked first, since one may be why a field is missing.
+fn read_strictly<Q: http.Query + Owned + http.Input>(query: Later<Q>, request: Request) -> Q {
+  fields = format.names_of<Q, http.InQuery>() catch _ { panic("a query is a plain record") }
+  for parameter in url.parse_query(request.target().cut('?').1 else "") {
+    if not fields.has(parameter.name) {
+      fail error.with_field(
+        error.bad_request("it isn't a parameter of this listing"),
+        parameter.name,
+      )
+    }
+  }
+
+  query.read()
 }
 
 type PageSize = Int where 1 <= it <= 1000

@@ -101,7 +101,8 @@ test "every route takes its own parameters, and refuses any other" (drawn: Name,
           if extra.is_empty() { continue }
           query = if is_first { "{extra}&{good}" } else { "{good}&{extra}" }
           reply = anonymous().get("{path}?{query}")
-          expect reply.status() == 400 and reply.text_at("field") == name
+          expect reply.status() == 400
+          if not name.is_empty() { expect reply.text_at("field") == name }
         }
       }
     }

@@ -1,12 +1,7 @@
 # Notes
 
 ## Open questions
-- **What do the real sensors call things?** The spec leaves names open, so a reading is `[chamber@32473 artwork="…" humidity="…"]`. 32473 is the enterprise number that's reserved for examples, and the museum may have its own.
-- **What is a believable humidity?** Anything from 0 to 100 percent. A narrower band would set aside just the readings that show a chamber has failed.
-- **Who may send and read?** The spec has no sign-in, so anyone who can reach a port may use it.
-- **How long is history kept?** Forever, and so are the messages that were set aside. Nothing limits how much a sender stores, short of the disk.
-- **Does any identifier need a joiner or a variation selector?** Some Persian, Indic and Japanese spellings and some emoji have one. They're refused with the other invisible characters, since they can make two names look the same.
-- REVIEWS.md has further choices for the owner, such as names that look alike and a newline between messages.
+None.
 
 ## Rules that must always hold
 1. A message comes out the same whether it arrives whole, split across reads or packed together with others. What's filed and what's set aside never depend on that.
@@ -19,16 +14,26 @@
 8. A web page can't file a reading.
 
 ## Other rules
+The owner has settled these:
+- A reading is `[chamber@32473 artwork="…" humidity="…"]`, and a believable humidity is from 0 to 100.
+- There's no sign-in, since the network is trusted. History is kept forever, and so are the messages that were set aside.
+- Joiners and variation selectors are refused in an identifier, like other invisible characters.
+- Identifiers are compared exactly, so `Vase` and `vase` are two artworks, and so are the two encodings of `café`.
+- A sensor's clock is believed, even if it's far in the past or the future, and a message that's sent twice is filed twice.
+- A malformed value in any element sets its message aside.
+- While the disk is full or failing, only as many connections wait as there's room for. New ones are then turned away, and their messages are lost.
+
+The rest:
 - A message has one `chamber@32473` element, with `artwork` and `humidity` once each. A repeat is set aside even if it agrees. Other elements, other parameters and the free text are ignored.
-- An artwork needn't be registered. Its identifier is 1 to 256 bytes of UTF-8, with no space at either end and no invisible character, such as a control character, a zero-width space or joiner, a soft hyphen or a byte order mark. It's compared exactly, so `Vase` and `vase` are two artworks.
+- An artwork needn't be registered. Its identifier is 1 to 256 bytes of UTF-8, with no space at either end and no invisible character, such as a control character, a zero-width space or joiner, a soft hyphen or a byte order mark.
 - Asking for the history of an unclear identifier is an error, unless an earlier version filed readings under it.
 - A parameter that a listing doesn't have is reported ahead of any bad or missing one, and only the first is named. One with no name, as in `?=1`, gets 400 with no `field`.
 - A humidity is a plain decimal, with no exponent, plus sign or unit. It's rounded to two places, with a half going up, after its range is checked.
-- A timestamp is believed even if it's far in the past or the future. It's shown in UTC, beside the time that the message was received.
-- Every message is filed, even if it's the same as an earlier one. Readings with the same timestamp go by the server's clock.
+- A timestamp is shown in UTC, beside the time that the message was received.
+- Readings with the same timestamp go by the server's clock.
 - RFC 5424 is followed strictly, in every element, except that a priority may have leading zeros and other elements may repeat. A `]` in a value has to be escaped. Only a space may follow the structured data, or one LF or one CR LF that ends the message. A backslash before any other character stands for itself.
 - A length has one to nine digits and no leading zero. Any number of CR and LF bytes may come before it, or at the end of a connection, and nothing else may.
 - A set-aside message is kept whole, with any line ending that its count takes in, or its first 1 KiB if it was too long. It's shown with U+FFFD for bytes that aren't UTF-8.
 - A connection is closed after 48 hours of silence, or 5 minutes in the middle of a message. The part that came is set aside. A line ending between messages doesn't begin one.
 - A connection's first bytes go by the same rules as any others, so a web request or a TLS greeting is a bad length. A first message that begins with `/` closes the connection even if line endings came before it, and as soon as its first 1 KiB has come if it's too long.
-- While the disk is full or failing, messages wait and are saved once it works again. Their connections wait too, and when there's no room for more, new ones are turned away and their messages are lost. Syslog has no acknowledgment, so a crash loses those that weren't saved yet. So does a shutdown, if it can't read and save them within about 7 seconds.
+- While the disk is full or failing, messages and their connections wait, and the messages are saved once it works again. Syslog has no acknowledgment, so a crash loses those that weren't saved yet. So does a shutdown, if it can't read and save them within about 7 seconds.

@@ -17,6 +17,8 @@ Every message needs its length. Line endings between messages are passed over, a
     logger --tcp --octet-count --rfc5424 --server 127.0.0.1 --port 6601 --sd-id chamber@32473 \
       --sd-param 'artwork="1924.7"' --sd-param 'humidity="48.5"' reading
 
+Identifiers are compared byte for byte, so two that look the same may be two artworks, each with its own history and no warning. `café` with its accent as one character (U+00E9) isn't `café` with it as two (`e` and U+0301). Spell an artwork the same way in every sensor and request.
+
 A message that's malformed, is over 64 KiB, or lacks a clear artwork, a humidity from 0 to 100 or a timestamp is set aside with a reason, and the connection goes on. A bad length is set aside too, but closes the connection, since there's no telling where the next message begins. An ordinary web request or TLS greeting is a bad length.
 
 If a connection's first message begins with `/`, it's set aside and the connection is closed, so any readings after it are lost. That's how a web request begins if its method is made of digits, and it keeps a web page from filing readings through a visitor's browser.

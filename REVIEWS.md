@@ -17,6 +17,8 @@ Both have since been fixed.
    - Right answer, and what the program did: that part is set aside as `cut_off`. The test doesn't allow for it.
 
 ### For the owner to decide
+The owner has since decided. 2, 8 and 9 were mended, and NOTES.md records the rest as they are.
+
 I saw each of these. They're deliberate or the spec is silent, so none counts as a bug, but each could cost a conservator readings.
 1. **Names that look alike are different artworks, with no warning.** `café` with its accent as one character and as two gave two histories. So did `a b` with a space and with a no-break space. A mistyped name does too. A list of registered artworks would catch them all.
 2. **One newline after a message's counted bytes closes the connection.** Of 51 readings with a newline after the first, 50 were lost, and only the newline was set aside. A newline inside the count, straight after the `]`, sets that message aside. Both could be allowed.

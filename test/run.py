@@ -106,6 +106,25 @@ def check_history():
     assert counts == {"bad_header": SENSORS + 10_200, "no_artwork": 20, "too_long": 2}, counts
 
 
+# The server has to close the connection by itself, since this never does.
+def send_refused(stream):
+    with socket.create_connection(("127.0.0.1", SYSLOG_PORT), timeout=120) as browser:
+        browser.sendall(stream)
+        assert browser.recv(1) == b""
+
+
+def check_first_bytes():
+    send_refused(b"GET / HTTP/1.1\r\n\r\n" + report("web", 1))
+    send_refused(framed(b"/ HTTP/1.1\r\n") + report("web", 2))
+    send_refused(framed(b"/".ljust(70_000, b"a")) + report("web", 3))
+    send(framed(b"x HTTP/1.1\r\n") + report("web", 4), largest_piece=1)
+    send(framed(b"x HTTP/1.1\r\n") + report("web", 5, 1))
+    assert humidities("web") == [4, 5]
+
+    reasons = [message["reason"] for message in listing("/set-aside", "messages")[:5]]
+    assert reasons[::-1] == ["bad_length", "bad_header", "too_long", "bad_header", "bad_header"]
+
+
 # util-linux's logger is a sender that somebody else wrote.
 def check_logger():
     if not shutil.which("logger"):
@@ -131,6 +150,7 @@ try:
     server.wait()
     server = start()
     check_history()
+    check_first_bytes()
     check_logger()
 
     server.terminate()

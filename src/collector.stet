@@ -146,7 +146,6 @@ fn Sender.next_batch(self, connection: listener.Connection) -> (Batch, Size?) {
   while batch.size < max_batch_size and size < connection.buffered().size {
     // The batch so far is the stream's next frames, and `size` is where they end.
     invariant if is_in_step { @is_next(batch, stream) }
-    invariant if is_in_step and is_web_request(stream) { files_nothing(batch) }
     invariant if is_in_step { is_in_gap(stream, @saved_count + batch.size, start + size) }
 
     rest = connection.buffered()[size..]

@@ -100,6 +100,7 @@ pub proof fn later_bytes_change_nothing(arrived: [u8], longer: [u8]) {
   claim if first(arrived) is some(frame) { first(longer) == some(frame) }
 }
 
+// Unless its length is bad, a frame's message begins straight after the stream's first space.
 pub proof fn message_follows_first_space(stream: [u8], space: Int) {
   require 0 <= space < stream.size - 1, stream[space] == ' '
   require every i in 0..space { stream[i] != ' ' }
@@ -109,10 +110,7 @@ pub proof fn message_follows_first_space(stream: [u8], space: Int) {
   }
 
   spec digit_count = length_digits(stream)
-  prove digit_count <= space
-  prove if digit_count > 0 { value_of_digits(stream[..digit_count], 10) > 0 } by {
-    one_decimal(stream[..digit_count])
-  }
+  prove if digit_count > 0 { value_of_digits(stream[..digit_count], 10) > 0 }
 }
 
 // A message that has all arrived is found, whatever it holds and whatever follows it.

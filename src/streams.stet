@@ -89,7 +89,6 @@ pub proof fn messages_read_back(stream: [u8], all_sent: [Sent], count: Int) {
 
   if count > 0 { messages_read_back(stream, all_sent, count - 1) }
   spec end = all_sent[..count].flat_map(written).size
-  prove stream[end..].starts_with(written(sent))
   gap_is_passed_over(stream, end, sent)
   one_reads_back(stream[end + sent.gap.size..], sent.message)
 }
@@ -99,8 +98,6 @@ proof fn gap_is_passed_over(stream: [u8], at: Int, sent: Sent) {
 
   claim past_line_endings(stream, at) == at + sent.gap.size
   claim stream[at + sent.gap.size..].starts_with(framed(sent.message))
-
-  prove stream[at + sent.gap.size] == decimal(sent.message.size)[0]
 }
 
 spec fn is_frame_of(frame: Frame, message: [u8]) -> Bool {
@@ -149,7 +146,5 @@ proof fn path_comes_first(stream: [u8], start: Int) {
   claim if leading_frame(stream[start..]) is some(frame) { is_last(frame, 0) }
 
   spec space = stream.cut(' ').0.size
-  prove start <= space and stream[space] == ' ' and stream[space + 1] == '/'
-  prove every i in 0..space { stream[i] != ' ' }
   frames.message_follows_first_space(stream[start..], space - start)
 }

@@ -39,8 +39,8 @@ Readings and set-aside messages come latest first. A page has up to 100 items, o
 The proofs cover the way from a connection's bytes to the stored history. They take Stet's own libraries on trust, such as the store, the listener and the calendar.
 
 - **Split or packed** (src/streams.stet, src/collector.stet). However a connection's bytes are cut into reads, its messages come out the same, in order, with none skipped or repeated. Each is saved before the server waits for the next. This assumes that the listener hands over a connection that hasn't been read from.
-- **Later messages.** A bad or overlong message doesn't hide the ones after it, and nor do line endings between them. A byte inside a message's count is never passed over as one. No input can crash or hang the parsers. The server only gives up a connection after a bad length, a first message that begins with `/`, a failed read or a failed save.
-- **Web pages** (src/collector.stet). Nothing is filed from a connection whose first space is followed by `/`, as a web request's is, whatever its method, headers and body.
+- **Later messages.** A bad or overlong message doesn't hide the ones after it, unless it's the first and begins with `/`. Nor do line endings between them. A byte inside a message's count is never passed over as one. No input can crash or hang the parsers. The server only gives up a connection after a bad length, a first message that begins with `/`, a failed read or a failed save.
+- **Web pages** (src/collector.stet). Nothing is filed from a connection whose first space is followed by `/`, as a web request's is, whatever its method, headers and body. This too assumes a connection that hasn't been read from.
 - **From bytes to a reading** (src/outcomes.stet). Take a message of up to 64 KiB that follows RFC 5424 and escapes every `"`, `\` and `]` in its values. It may also end with one LF or CR LF after its structured data. It's filed if, and only if, it has a timestamp and one `chamber@32473` element with one clear artwork and one believable humidity. The reading has exactly that artwork and that time, whatever else the message holds. Which identifiers are clear is proved for ASCII, and only tested for other characters.
 - **Nothing is made up.** For any other message, less is proved: if it's filed, its artwork, humidity and timestamp are the ones in its text, leaving backslashes aside. So for a message with a lone backslash, as in `C:\new`, it's only tested that the backslash is kept and that its other escapes still work.
 - **The humidity** (src/readings.stet). It's believable if, and only if, it's a plain decimal from 0 to 100. It's filed to the nearest hundredth, with a half going up.
@@ -54,6 +54,6 @@ The proofs cover the way from a connection's bytes to the stored history. They t
 - **Keeping the data.** That a failed save is tried again, and what survives a crash, a power failure, a full disk or a shutdown. These are simulated.
 - **Seeing all of it.** That the listings leave nothing out, their order, periods and pages, the way from a URL to the JSON, and refusing an unknown parameter.
 - **A reading's details.** Its `sensor` and `received_at`.
-- **Connections.** Sensors that send at once, the timeouts, what's kept of a message that was cut off, and that the listener hands over first bytes that look like HTTP, TLS or STUN.
+- **Connections.** Sensors that send at once, the timeouts, what's kept of a message that was cut off, that a line ending doesn't count as the start of one, and that the listener hands over first bytes that look like HTTP, TLS or STUN.
 
 src/main.tests also sends generated streams, cut at generated places, through the whole server, and test/run.py runs the built server with 50 sensors and the largest messages.

@@ -299,7 +299,7 @@ test "any stream comes out as it should, wherever it's cut" (
 
   with_server(() => {
     connect("sensor")
-    var at = 0, is_open = true
+    var at = 0, is_open = send("sensor", "")  // This opens it, even if the stream is empty.
     for end in places.sorted() + [stream.size] {
       if is_open and end > at { is_open = send("sensor", stream[at..end]) }
       at = end
@@ -463,6 +463,16 @@ test "a sensor that goes quiet after a line ending still has 48 hours" {
 }
 
 // ## A connection's first bytes
+
+test "a connection that sends nothing leaves nothing" {
+  with_server(() => {
+    connect("sensor")
+    expect send("sensor", "")
+    close("sensor")
+    wait(1s)
+    expect reasons() == []
+  })
+}
 
 test "a web request or a TLS greeting is a bad length" {
   pace = each(Pace.all)

@@ -12,6 +12,9 @@ None.
 6. Once I've seen a reading in the history, it's never changed or lost, even if the power fails.
 7. Line endings between messages change nothing, and a byte inside a message's count is never passed over as one.
 8. A web page can't file a reading.
+9. A report counts every moment of its period exactly once, so its three times add up to the period's length.
+10. A report says `in_range` only if that artwork's readings cover the whole period and none that holds is outside the range.
+11. Neither the order in which readings arrived nor a message that was sent twice changes a report.
 
 ## Other rules
 The owner has settled these:
@@ -26,9 +29,12 @@ The owner has settled these:
 The rest:
 - A message has one `chamber@32473` element, with `artwork` and `humidity` once each. A repeat is set aside even if it agrees. Other elements, other parameters and the free text are ignored.
 - An artwork needn't be registered. Its identifier is 1 to 256 bytes of UTF-8, with no space at either end and no invisible character, such as a control character, a zero-width space or joiner, a soft hyphen or a byte order mark.
-- Asking for the history of an unclear identifier is an error, unless an earlier version filed readings under it.
-- A parameter that a listing doesn't have is reported ahead of any bad or missing one, and only the first is named. One with no name, as in `?=1`, gets 400 with no `field`.
+- Asking for the history or a report of an unclear identifier is an error, unless an earlier version filed readings under it.
+- A parameter that a listing or the report doesn't have is reported ahead of any bad or missing one, and only the first is named. One with no name, as in `?=1`, gets 400 with no `field`.
 - A humidity is a plain decimal, with no exponent, plus sign or unit. It's rounded to two places, with a half going up, after its range is checked.
+- A report's `low` and `high` are written like a humidity, but are never rounded, so even `45.000` is refused.
+- A report's `from` and `before` are read as in `/readings`, so anything finer than a microsecond is dropped.
+- A report's days are 24 hours long even where the clocks change. A day has the figures, and no verdict or swing.
 - A timestamp is shown in UTC, beside the time that the message was received.
 - Readings with the same timestamp go by the server's clock.
 - RFC 5424 is followed strictly, in every element, except that a priority may have leading zeros and other elements may repeat. A `]` in a value has to be escaped. Only a space may follow the structured data, or one LF or one CR LF that ends the message. A backslash before any other character stands for itself.

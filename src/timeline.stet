@@ -9,6 +9,12 @@ pub fn Period.length(self) -> Duration { @before - @from }
 
 pub data Extremes { lowest: Humidity, highest: Humidity }
 
+pub fn widest(one: Extremes?, other: Extremes?) -> Extremes? {
+  first = one else return other
+  second = other else return one
+  Extremes { lowest: min(first.lowest, second.lowest), highest: max(first.highest, second.highest) }
+}
+
 // A reading, with the moment at which it stops holding.
 pub data Held { taken_at: Moment, until: Moment, humidity: Humidity }
 

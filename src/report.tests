@@ -1,0 +1,109 @@
+import time
+import ./readings { Reading }
+import ./state { Arrival }
+
+// A time of day on January 2027's 4th, or on another day of that month.
+fn at(clock: Str, day: Int = 4) -> Moment {
+  seconds = if clock.size == 5 { ":00" } else { "" }
+  time.parse("2027-01-{day.zero_pad(2)}T{clock}{seconds}Z") else panic("that's a time")
+}
+
+fn sent(humidity: Humidity, taken_at: Moment, sensor: Str = "a") -> Reading {
+  Reading { artwork: "vase", humidity, taken_at, sensor: some(sensor) }
+}
+
+fn state_with(filed: [Reading]) -> State {
+  var state = State.new()
+  for number, reading in filed {
+    state.record(Arrival { at: Moment.epoch(), connection: 1, number }, :filed(reading))
+  }
+
+  state
+}
+
+fn ask(filed: [Reading], from: Moment, before: Moment, hold: HoldMinutes = 30) -> Report {
+  answer(state_with(filed), Question { artwork: "vase", from, before, low: 45, high: 55, hold })
+}
+
+// The seconds in range, out of range and unknown, and then the lowest, highest and mean.
+fn summary(flat: Flat<Figures>) -> Text {
+  shown = flat.value
+  times = [shown.seconds_in_range, shown.seconds_out_of_range, shown.seconds_unknown]
+  humidities = [shown.lowest, shown.highest].filter_map(it => it.map(humidity => " {humidity}"))
+  times.map(length => "{length.float_seconds().to_fixed(6).trim_suffix(".000000")}").join("/")
+    + humidities.join("")
+    + (shown.mean.map(mean => " {mean}") else "")
+}
+
+fn morning() -> List<Reading> {
+  [
+    sent(50, at("10:00")),
+    sent(55, at("10:10")),
+    sent(58, at("10:20")),
+    sent(44, at("10:30")),
+    sent(45, at("10:40")),
+    sent(52, at("11:30")),
+  ]
+}
+
+test "a report counts the time in range, out of range and unknown" {
+  report = ask(morning(), at("10:00"), at("12:00"))
+  expect report.verdict == :out_of_range
+  expect summary(report.figures) == "4800/1200/1200 44.00 58.00 49.80"
+  expect report.days == [Day { from: at("10:00"), figures: report.figures }]
+}
+
+test "a reading from before the period counts if it still holds" {
+  report = ask(morning(), at("10:25"), at("10:30"))
+  expect report.verdict == :out_of_range and summary(report.figures) == "0/300/0 58.00 58.00 58.00"
+}
+
+test "a silent sensor leaves the verdict unknown, unless the hold is long enough" {
+  short = ask(morning(), at("10:40"), at("12:00"))
+  expect short.verdict == :unknown and summary(short.figures) == "3600/0/1200 45.00 52.00 48.50"
+
+  long = ask(morning(), at("10:40"), at("12:00"), hold: 50)
+  expect long.verdict == :in_range and summary(long.figures) == "4800/0/0 45.00 52.00 47.63"
+}
+
+test "where no reading holds, there's no humidity to show" {
+  report = ask(each(morning(), []), at("12:00"), at("13:00"))
+  expect report.verdict == :unknown and summary(report.figures) == "0/0/3600"
+}
+
+test "a moment is out of range if any reading that holds is" {
+  filed = [
+    sent(60, at("10:00")),
+    sent(52, at("10:10")),
+    sent(40, at("10:10")),
+    sent(50, at("10:20")),
+    sent(50, at("10:01"), "b"),
+  ]
+
+  report = ask(filed, at("10:00"), at("10:30"))
+  expect summary(report.figures) == "600/1200/0 40.00 60.00 50.50"
+}
+
+test "the days go in steps of 24 hours from the period's start" {
+  filed = [sent(46, at("22:00")), sent(53, at("22:00", 5)), sent(55, at("22:30", 5))]
+  report = ask(filed, at("23:00", 3), at("11:00", 6))
+  expect report.verdict == :unknown and summary(report.figures) == "5400/0/210600 46.00 55.00 51.33"
+  expect report.days.map(day => day.from) == [at("23:00", 3), at("23:00", 4), at("23:00", 5)]
+  expect report.days.map(day => summary(day.figures))
+    == ["1800/0/84600 46.00 46.00 46.00", "3600/0/82800 53.00 55.00 54.00", "0/0/43200"]
+}
+
+test "one microsecond out of range decides the verdict" {
+  start = at("10:00")
+  filed = [sent(50, start), sent(55.01, start + 1us), sent(55, start + 2us)]
+  report = ask(filed, start, start + 1s)
+  expect report.verdict == :out_of_range
+  expect summary(report.figures) == "0.999999/0.000001/0 50.00 55.01 55.00"
+}
+
+test "the longest period at the highest humidity has an exact mean" {
+  start = at("00:00")
+  filed = List.filled_by(183, step => sent(100, start + 48h * step))
+  report = ask(filed, start, start + 24h * 366, hold: 2880)
+  expect summary(report.figures) == "0/31622400/0 100.00 100.00 100.00" and report.days.size == 366
+}

@@ -7,6 +7,7 @@ import server/http { Anyone, Later, Request }
 import server/store
 import server/verbs { Verbs }
 import ./readings { Artwork, Humidity }
+import ./report { HoldMinutes, Question }
 import ./state { database, Arrival, ArtworkRow, ReadingKey, State }
 
 pub fn add_routes(edit router: http.Router<()>) {
@@ -26,6 +27,14 @@ pub fn add_routes(edit router: http.Router<()>) {
   router.read("GET /set-aside", (_: Anyone, request: Request, unread: Later<PageQuery>) => {
     query = read_strictly(unread, request)
     database.read(request, state => list_set_aside(state, query))
+  })
+
+  router.read("GET /report", (_: Anyone, request: Request, unread: Later<ReportQuery>) => {
+    question = question_in(read_strictly(unread, request))
+    database.read(request, state => {
+      check_identifier(question.artwork, state.artworks)
+      report.answer(state, question)
+    })
   })
 }
 
@@ -154,4 +163,43 @@ fn list_set_aside(state: State, query: PageQuery) -> SetAsidePage {
   })
 
   SetAsidePage { messages: page.items, next: page.next }
+}
+
+// ## The report
+
+const max_period = 24h * 366
+
+// The limits are text, since the library would read `4.5e1` or `.5` as a number.
+data ReportQuery is http.Query {
+  artwork: Text,
+  from: Moment,
+  before: Moment,
+  low: Text,
+  high: Text,
+  hold: HoldMinutes?,
+}
+
+fn question_in(query: ReportQuery) -> Question {
+  if not (0s < query.before - query.from <= max_period) {
+    fail error.with_field(
+      error.bad_request("it must be after `from`, by 366 days at most"),
+      "before",
+    )
+  }
+
+  low = read_limit(query.low, "low")
+  high = read_limit(query.high, "high")
+  if high < low {
+    fail error.with_field(error.bad_request("it's below `low`"), "high")
+  }
+
+  hold = query.hold else 30
+  Question { artwork: query.artwork, from: query.from, before: query.before, low, high, hold }
+}
+
+fn read_limit(text: Str, field: Str) -> Humidity {
+  readings.parse_limit(text) else fail error.with_field(
+    error.bad_request("it must be a plain decimal from 0 to 100, with two places at most"),
+    field,
+  )
 }

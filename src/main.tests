@@ -81,15 +81,15 @@ type Name = Text where it.size <= 20
 
 // This asks the server for its routes, so it covers any that's added later.
 test "every route takes its own parameters, and refuses any other" (drawn: Name, is_first: Bool) {
-  names = ["artwork", "from", "before", "limit", "cursor", "Limit", "limit[]", "limi", "", drawn]
+  known = ["artwork", "from", "before", "limit", "cursor", "low", "high", "hold"]
+  names = known[..] + ["Limit", "limit[]", "limi", "", drawn]
   with_server(() => {
-    expect scenarios.served_routes().size >= 3
+    expect scenarios.served_routes().size >= 4
     for (_, path) in scenarios.served_routes() {
-      is_history = path == "/readings"
-      good = if is_history {
-        "artwork=vase&from=&before=&limit=5&cursor="
-      } else {
-        "limit=5&cursor="
+      good = match path {
+        "/readings" => "artwork=vase&from=&before=&limit=5&cursor="
+        "/report" => "{morning_query}&hold="
+        else => "limit=5&cursor="
       }
 
       expect anonymous().get("{path}?{good}").status() == 200
@@ -546,6 +546,147 @@ test "a message that only mentions HTTP is filed" {
     connect("sensor")
     expect send("sensor", framed("{message} GET / HTTP/1.1\r\n"))
     expect humidities("vase") == ["41.00"]
+  })
+}
+
+// ## The report
+
+const morning_query =
+  "artwork=vase&from=2027-01-04T10:00:00Z&before=2027-01-04T12:00:00Z&low=45&high=55"
+
+// A request for the morning's report, with these parameters in place of its own. One with no `=` is
+// left out.
+fn report_path(changes: Str) -> Text {
+  changed = changes.split('&').list()
+  kept = morning_query.split('&').filter(pair => {
+    not changed.any(change => change.cut('=').0 == pair.cut('=').0)
+  })
+
+  "/report?" + (kept + changed.filter(change => change.has('='))).join("&")
+}
+
+// A whole frame from sensor `a`, at that time on 2027-01-04.
+fn reading_at(clock: Str, humidity: Str, artwork: Str = "vase") -> Text {
+  header = "<134>1 2027-01-04T{clock}Z a hygro - -"
+  framed("{header} [chamber@32473 artwork=\"{artwork}\" humidity=\"{humidity}\"]")
+}
+
+fn morning() -> List<Text> {
+  [
+    reading_at("10:00:00", "50"),
+    reading_at("10:10:00", "55"),
+    reading_at("10:20:00", "58"),
+    reading_at("10:30:00", "44"),
+    reading_at("10:40:00", "45"),
+    reading_at("11:30:00", "52"),
+  ]
+}
+
+const morning_figures = `"seconds_in_range":4800,"seconds_out_of_range":1200,`
+  + `"seconds_unknown":1200,"lowest":44.00,"highest":58.00,"mean":49.80`
+
+const morning_report = `{"artwork":"vase","from":"2027-01-04T10:00:00.000Z",`
+  + `"before":"2027-01-04T12:00:00.000Z","low":45.00,"high":55.00,"hold":30,`
+  + `"verdict":"out_of_range",`
+  + morning_figures
+  + `,"days":[{"from":"2027-01-04T10:00:00.000Z",`
+  + morning_figures
+  + `}]}`
+
+test "a report repeats its parameters, with times in UTC, and has the period's figures" {
+  changes = each("", "hold=", "hold=30", "from=2027-01-04T11:00:00%2B01:00", "low=45.0&high=55.00")
+  with_server(() => {
+    expect connect_and_send("sensor", morning().join(""), :whole)
+    expect anonymous().get(report_path(changes)).body == morning_report
+  })
+}
+
+test "order, repeats, other artworks, set-aside messages and a restart don't change a report" {
+  stream = morning().reversed().join("")
+    + reading_at("10:20:00", "58").repeat(3)
+    + reading_at("11:15:00", "90", "vase 2")
+    + reading_at("11:15:00", "101")
+  with_server(() => {
+    expect connect_and_send("sensor", stream, :whole)
+    expect anonymous().get(report_path("")).body == morning_report
+
+    power_loss()
+    start([])
+    expect anonymous().get(report_path("")).body == morning_report
+    expect humidities("vase").size == 9 and reasons() == ["humidity_out_of_range"]
+  })
+}
+
+test "a report leaves out the humidities if no reading holds" {
+  artwork = each("vase", "urn")
+  with_server(() => {
+    expect connect_and_send("sensor", morning().join(""), :whole)
+    hour = "from=2027-01-04T12:00:00Z&before=2027-01-04T13:00:00Z"
+    reply = anonymous().get(report_path("artwork={artwork}&{hour}"))
+    expect reply.text_at("verdict") == "unknown" and reply.int_at("seconds_unknown") == 3600
+    for name in ["lowest", "highest", "mean"] { expect not reply.contains(name) }
+  })
+}
+
+test "a report uses readings as they were filed, and its seconds keep their fractions" {
+  stream = reading_at("10:00:00", "50")
+    + reading_at("10:00:00.000001", "55.005")
+    + reading_at("10:00:00.000002", "55.004")
+  with_server(() => {
+    expect connect_and_send("sensor", stream, :whole)
+    expect anonymous()
+      .get(report_path("before=2027-01-04T10:00:01Z"))
+      .contains(
+        `"verdict":"out_of_range","seconds_in_range":0.999999,"seconds_out_of_range":0.000001,`
+          + `"seconds_unknown":0,"lowest":50.00,"highest":55.01,"mean":55.00`
+      )
+  })
+}
+
+test "a report names a parameter that's missing, bad or unknown" {
+  bad_limits = ["", "45.001", "45.000", "100.01", "-1", "%2B45", "4.5e1", ".5", "45.", "45%25"]
+  refused: List<(Str, List<Str>)> = [
+    ("artwork", ["", "vase%20"]),
+    ("from", ["", "monday", "2027-01-04"]),
+    ("before", ["", "2027-01-04T10:00:00Z", "2027-01-04T09:00:00Z", "2028-01-05T10:00:01Z"]),
+    ("low", bad_limits),
+    ("high", bad_limits[..] + ["44.99"]),
+    ("hold", ["0", "2881", "-1", "1.5", "30m"]),
+    ("limit", ["5"]),
+  ]
+  with_server(() => {
+    for (field, values) in refused {
+      for value in values { expect refused_field("{field}={value}") == field }
+    }
+
+    for field in ["artwork", "from", "before", "low", "high"] {
+      expect refused_field(field) == field
+    }
+
+    expect refused_field("low=56") == "high" and refused_field("low=45&low=46") == "low"
+  })
+}
+
+fn refused_field(changes: Str) -> Text {
+  reply = anonymous().get(report_path(changes))
+  expect reply.status() == 400
+  reply.text_at("field")
+}
+
+test "a report takes each parameter up to its limits" {
+  with_server(() => {
+    for changes in [
+      "low=55",
+      "low=0&high=100",
+      "hold=1",
+      "before=2027-01-04T10:00:00.000001Z",
+      "from=0000-01-01T00:00:00Z&before=0000-01-02T00:00:00Z&hold=2880",
+      "from=9999-12-31T00:00:00Z&before=9999-12-31T23:59:59.999999Z&hold=2880",
+    ] {
+      expect anonymous().get(report_path(changes)).int_at("days.size") == 1
+    }
+
+    expect anonymous().get(report_path("before=2028-01-05T10:00:00Z")).int_at("days.size") == 366
   })
 }
 

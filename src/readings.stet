@@ -212,6 +212,13 @@ fn parse_humidity(text: Str) -> Humidity {
   Percent.units(if digit_at(fraction, 2) >= 5 { hundredths + 1 } else { hundredths })
 }
 
+// One end of a safe range. It's written like a humidity, but has two places at most, since rounding
+// would move the range.
+pub fn parse_limit(text: Str) -> Humidity? {
+  if text.cut('.').1 is some(fraction) and fraction.size > 2 { return none }
+  parse_humidity(text) catch _ { return none }
+}
+
 fn is_digits(text: Str) -> Bool {
   not text.is_empty() and text.bytes.all(byte => byte.is_digit())
 }

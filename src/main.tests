@@ -589,7 +589,11 @@ const morning_report = `{"artwork":"vase","from":"2027-01-04T10:00:00.000Z",`
   + `"before":"2027-01-04T12:00:00.000Z","low":45.00,"high":55.00,"hold":30,`
   + `"verdict":"out_of_range",`
   + morning_figures
-  + `,"days":[{"from":"2027-01-04T10:00:00.000Z",`
+  + `,"spell_count":1,"spells":[{"from":"2027-01-04T10:20:00.000Z",`
+  + `"before":"2027-01-04T10:40:00.000Z","seconds":1200,"lowest":44.00,"highest":58.00}],`
+  + `"gap_count":1,"gaps":[{"from":"2027-01-04T11:10:00.000Z",`
+  + `"before":"2027-01-04T11:30:00.000Z","seconds":1200}],`
+  + `"days":[{"from":"2027-01-04T10:00:00.000Z",`
   + morning_figures
   + `}]}`
 

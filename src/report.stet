@@ -3,6 +3,7 @@ import format { Flat }
 import json { Json }
 import ./figures { Condition, Figures, SafeRange, Tally }
 import ./readings { Humidity }
+import ./runs { Run, Runs }
 import ./state { State }
 import ./timeline { Period }
 
@@ -23,6 +24,10 @@ pub data Report is Json {
   question: Flat<Question>,
   verdict: Condition,
   figures: Flat<Figures>,
+  spell_count: Int,
+  spells: List<Run>,
+  gap_count: Int,
+  gaps: List<Run>,
   days: List<Day>,
 }
 
@@ -30,6 +35,7 @@ pub data Report is Json {
 pub fn answer(state: State, question: Question) -> Report {
   safe = SafeRange { low: question.low, high: question.high }
   var whole = Tally {}, days = List<Day>(), from = question.from
+  var out_of_range = Runs(), unknown = Runs()
   while from < question.before {
     day = Period { from, before: min(from + 24h, question.before) }
     used = timeline.readings_used(state, question.artwork, day, 1m * question.hold)
@@ -37,6 +43,11 @@ pub fn answer(state: State, question: Question) -> Report {
     for stretch in timeline.stretches(used, day) {
       today.add(stretch, safe)
       whole.add(stretch, safe)
+      match safe.judge(stretch) {
+        :in_range => {}
+        :out_of_range => out_of_range.add(stretch)
+        :unknown => unknown.add(stretch)
+      }
     }
 
     days.push(Day { from, figures: Flat(today.figures()) })
@@ -44,5 +55,16 @@ pub fn answer(state: State, question: Question) -> Report {
   }
 
   totals = whole.figures()
-  Report { question: Flat(question), verdict: totals.verdict(), figures: Flat(totals), days }
+  (spell_count, spells) = out_of_range.finish()
+  (gap_count, gaps) = unknown.finish()
+  Report {
+    question: Flat(question),
+    verdict: totals.verdict(),
+    figures: Flat(totals),
+    spell_count,
+    spells,
+    gap_count,
+    gaps,
+    days,
+  }
 }

@@ -589,7 +589,7 @@ const morning_report = `{"artwork":"vase","from":"2027-01-04T10:00:00.000Z",`
   + `"before":"2027-01-04T12:00:00.000Z","low":45.00,"high":55.00,"hold":30,`
   + `"verdict":"out_of_range",`
   + morning_figures
-  + `,"spell_count":1,"spells":[{"from":"2027-01-04T10:20:00.000Z",`
+  + `,"largest_swing":14.00,"spell_count":1,"spells":[{"from":"2027-01-04T10:20:00.000Z",`
   + `"before":"2027-01-04T10:40:00.000Z","seconds":1200,"lowest":44.00,"highest":58.00}],`
   + `"gap_count":1,"gaps":[{"from":"2027-01-04T11:10:00.000Z",`
   + `"before":"2027-01-04T11:30:00.000Z","seconds":1200}],`
@@ -628,7 +628,7 @@ test "a report leaves out the humidities if no reading holds" {
     hour = "from=2027-01-04T12:00:00Z&before=2027-01-04T13:00:00Z"
     reply = anonymous().get(report_path("artwork={artwork}&{hour}"))
     expect reply.text_at("verdict") == "unknown" and reply.int_at("seconds_unknown") == 3600
-    for name in ["lowest", "highest", "mean"] { expect not reply.contains(name) }
+    for name in ["lowest", "highest", "mean", "largest_swing"] { expect not reply.contains(name) }
   })
 }
 

@@ -2,9 +2,10 @@
 import format { Flat }
 import json { Json }
 import ./figures { Condition, Figures, SafeRange, Tally }
-import ./readings { Humidity }
+import ./readings { Humidity, Percent }
 import ./runs { Run, Runs }
 import ./state { State }
+import ./swings { Swings }
 import ./timeline { Period }
 
 pub type HoldMinutes = Int where 1 <= it <= 2880
@@ -24,6 +25,7 @@ pub data Report is Json {
   question: Flat<Question>,
   verdict: Condition,
   figures: Flat<Figures>,
+  largest_swing: Percent?,
   spell_count: Int,
   spells: List<Run>,
   gap_count: Int,
@@ -35,10 +37,15 @@ pub data Report is Json {
 pub fn answer(state: State, question: Question) -> Report {
   safe = SafeRange { low: question.low, high: question.high }
   var whole = Tally {}, days = List<Day>(), from = question.from
-  var out_of_range = Runs(), unknown = Runs()
+  var out_of_range = Runs(), unknown = Runs(), changes = Swings()
   while from < question.before {
     day = Period { from, before: min(from + 24h, question.before) }
     used = timeline.readings_used(state, question.artwork, day, 1m * question.hold)
+    for held in used {
+      // A reading that still holds from the day before was added then.
+      if held.taken_at >= from or days.is_empty() { changes.add(held) }
+    }
+
     var today = Tally {}
     for stretch in timeline.stretches(used, day) {
       today.add(stretch, safe)
@@ -61,6 +68,7 @@ pub fn answer(state: State, question: Question) -> Report {
     question: Flat(question),
     verdict: totals.verdict(),
     figures: Flat(totals),
+    largest_swing: changes.largest,
     spell_count,
     spells,
     gap_count,

@@ -58,6 +58,7 @@ test "a report counts the time in range, out of range and unknown" {
   report = ask(morning(), at("10:00"), at("12:00"))
   expect report.verdict == :out_of_range
   expect summary(report.figures) == "4800/1200/1200 44.00 58.00 49.80"
+  expect report.largest_swing == 14
   expect report.spell_count == 1 and report.spells == [spell(at("10:20"), at("10:40"), 44, 58)]
   expect report.gap_count == 1 and report.gaps == [gap(at("11:10"), at("11:30"))]
   expect report.days == [Day { from: at("10:00"), figures: report.figures }]
@@ -66,6 +67,7 @@ test "a report counts the time in range, out of range and unknown" {
 test "a reading from before the period counts if it still holds" {
   report = ask(morning(), at("10:25"), at("10:30"))
   expect report.verdict == :out_of_range and summary(report.figures) == "0/300/0 58.00 58.00 58.00"
+  expect report.largest_swing == 0
   expect report.spells == [spell(at("10:25"), at("10:30"), 58, 58)]
 }
 
@@ -81,6 +83,7 @@ test "a silent sensor leaves the verdict unknown, unless the hold is long enough
 test "where no reading holds, there's no humidity to show" {
   report = ask(each(morning(), []), at("12:00"), at("13:00"))
   expect report.verdict == :unknown and summary(report.figures) == "0/0/3600"
+  expect report.largest_swing is none
   expect report.gaps == [gap(at("12:00"), at("13:00"))]
 }
 
@@ -95,6 +98,7 @@ test "a moment is out of range if any reading that holds is" {
 
   report = ask(filed, at("10:00"), at("10:30"))
   expect summary(report.figures) == "600/1200/0 40.00 60.00 50.50"
+  expect report.largest_swing == 20
   expect report.spells == [spell(at("10:00"), at("10:20"), 40, 60)]
 }
 
@@ -102,6 +106,7 @@ test "the days go in steps of 24 hours from the period's start" {
   filed = [sent(46, at("22:00")), sent(53, at("22:00", 5)), sent(55, at("22:30", 5))]
   report = ask(filed, at("23:00", 3), at("11:00", 6))
   expect report.verdict == :unknown and summary(report.figures) == "5400/0/210600 46.00 55.00 51.33"
+  expect report.largest_swing == 7
   expect report.gaps.map(shown => shown.seconds.seconds()) == [84_600, 82_800, 43_200]
   expect report.days.map(day => day.from) == [at("23:00", 3), at("23:00", 4), at("23:00", 5)]
   expect report.days.map(day => summary(day.figures))
@@ -141,4 +146,11 @@ test "every gap is counted too, and only the 100 longest are listed" {
   report = ask(filed, start, at("05:30"), hold: 1)
   expect report.gap_count == 151 and report.gaps.size == 100
   expect report.gaps[0] == gap(at("05:01"), at("05:30")) and report.gaps[99].from == at("03:17")
+}
+
+test "a swing goes by the readings' timestamps, even if one was taken before the period" {
+  (late, swing) = each((0us, 10), (1us, 0))
+  filed = [sent(40, at("09:00")), sent(50, at("09:00", 5) + late)]
+  report = ask(filed, at("10:00"), at("10:00", 6), hold: 2880)
+  expect report.largest_swing == Percent.units(100 * swing)
 }

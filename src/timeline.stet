@@ -83,9 +83,9 @@ pub fn stretches(used: [Held], period: Period) -> List<Stretch> {
   found
 }
 
-type Side = dry | damp
+pub type Side = dry | damp
 
-fn Side.is_further(self, one: Held, other: Held) -> Bool {
+pub fn Side.is_further(self, one: Held, other: Held) -> Bool {
   match self {
     :dry => one.humidity < other.humidity
     :damp => one.humidity > other.humidity

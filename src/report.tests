@@ -1,5 +1,6 @@
+import random
 import time
-import ./readings { Reading }
+import ./readings { Artwork, Reading }
 import ./state { Arrival }
 
 // A time of day on January 2027's 4th, or on another day of that month.
@@ -153,4 +154,218 @@ test "a swing goes by the readings' timestamps, even if one was taken before the
   filed = [sent(40, at("09:00")), sent(50, at("09:00", 5) + late)]
   report = ask(filed, at("10:00"), at("10:00", 6), hold: 2880)
   expect report.largest_swing == Percent.units(100 * swing)
+}
+
+// ## Against a slow model
+
+// The model follows the ticket's words, and calls none of the code that it checks.
+fn holding_at(filed: [Reading], question: Question, moment: Moment) -> List<Reading> {
+  own = filed.filter(reading => reading.artwork == question.artwork)
+  own.filter(reading => {
+    is_replaced = own.any(later => {
+      later.sensor == reading.sensor and reading.taken_at < later.taken_at <= moment
+    })
+
+    reading.taken_at <= moment < reading.taken_at + 1m * question.hold and not is_replaced
+  })
+}
+
+// A time in which no reading begins or stops holding.
+data Piece { from: Moment, before: Moment, holding: List<Reading>, condition: Condition }
+
+fn pieces_of(filed: [Reading], question: Question) -> List<Piece> {
+  var cuts: List<Moment> = [question.from, question.before]
+  for reading in filed {
+    cuts.extend([reading.taken_at, reading.taken_at + 1m * question.hold])
+  }
+
+  cuts.retain(cut => question.from <= cut <= question.before)
+  cuts.sort()
+  cuts.dedup()
+  List.filled_by(cuts.size - 1, i => {
+    holding = holding_at(filed, question, cuts[i])
+    is_safe = holding.all(reading => question.low <= reading.humidity <= question.high)
+    condition: Condition = if holding.is_empty() {
+      :unknown
+    } else if is_safe {
+      :in_range
+    } else {
+      :out_of_range
+    }
+
+    Piece { from: cuts[i], before: cuts[i + 1], holding, condition }
+  })
+}
+
+fn humidities_in(pieces: [Piece]) -> List<Humidity> {
+  pieces.flat_map(piece => piece.holding.map(reading => reading.humidity))
+}
+
+fn time_in(pieces: [Piece], condition: Condition) -> Duration {
+  matching = pieces.filter(piece => piece.condition == condition)
+  1us * matching.sum(piece => (piece.before - piece.from).micros())
+}
+
+fn model_figures(pieces: [Piece]) -> Flat<Figures> {
+  var thousandths = 0, known = 0
+  for piece in pieces {
+    sorted = humidities_in([piece]).sorted()
+    if sorted.is_empty() { continue }
+    length = (piece.before - piece.from).micros()
+    thousandths += 5 * (sorted[0].units + sorted[sorted.size - 1].units) * length
+    known += length
+  }
+
+  Flat(Figures {
+    seconds_in_range: time_in(pieces, :in_range),
+    seconds_out_of_range: time_in(pieces, :out_of_range),
+    seconds_unknown: time_in(pieces, :unknown),
+    lowest: humidities_in(pieces).min(),
+    highest: humidities_in(pieces).max(),
+    mean: if known == 0 { none } else { Percent.units((thousandths / known + 5) / 10) },
+  })
+}
+
+fn model_runs(pieces: [Piece], condition: Condition) -> List<Run> {
+  var found = List<Run>()
+  for group in pieces.chunks_by(piece => piece.condition) {
+    if group[0].condition != condition { continue }
+    (from, before) = (group[0].from, group[group.size - 1].before)
+    (lowest, highest) = (humidities_in(group).min(), humidities_in(group).max())
+    found.push(Run { from, before, seconds: before - from, lowest, highest })
+  }
+
+  found.sorted_by(run => (-run.seconds.micros(), run.from))
+}
+
+fn model_swing(pieces: [Piece]) -> Percent? {
+  used = pieces.flat_map(piece => piece.holding)
+  var differences = List<Percent>()
+  for one in used {
+    for other in used {
+      if (one.taken_at - other.taken_at).abs() <= 24h {
+        differences.push(one.humidity - other.humidity)
+      }
+    }
+  }
+
+  differences.max()
+}
+
+fn model_report(filed: [Reading], question: Question) -> Report {
+  pieces = pieces_of(filed, question)
+  (spells, gaps) = (model_runs(pieces, :out_of_range), model_runs(pieces, :unknown))
+  day_count = (question.before - question.from).micros().ceil_div(86_400_000_000)
+  Report {
+    question: Flat(question),
+    verdict: if spells.size > 0 {
+      :out_of_range
+    } else if gaps.size > 0 {
+      :unknown
+    } else {
+      :in_range
+    },
+    figures: model_figures(pieces),
+    largest_swing: model_swing(pieces),
+    spell_count: spells.size,
+    spells: spells.first_items(100),
+    gap_count: gaps.size,
+    gaps: gaps.first_items(100),
+    days: List.filled_by(day_count, number => {
+      from = question.from + 24h * number
+      day = Question { ..question, from, before: min(from + 24h, question.before) }
+      Day { from, figures: model_figures(pieces_of(filed, day)) }
+    }),
+  }
+}
+
+// Times are on or next to a multiple of six hours, so that many of them meet.
+type Step = Int where 0 <= it <= 16
+type Nudge = Int where -1 <= it <= 1
+data When { step: Step, nudge: Nudge }
+
+fn When.moment(self) -> Moment { Moment.epoch() + 6h * (@step - 8) + 1us * @nudge }
+
+table Level    | humidity: Humidity {
+  middle       | 50.01
+  lowest_safe  | 45
+  highest_safe | 55
+  just_dry     | 44.99
+  just_damp    | 55.01
+  bone_dry     | 0
+  soaked       | 100
+}
+
+table Source | artwork: Artwork | sensor: Text? {
+  first      | "vase"           | "a"
+  second     | "vase"           | "b"
+  unnamed    | "vase"           | none
+  neighbor   | "vase 2"         | "a"
+}
+
+table Hold | minutes: HoldMinutes {
+  longest  | 2880
+  day      | 1440
+  one_step | 360
+  uneven   | 500
+  shortest | 1
+}
+
+type Filings = List<(Source, When, Level)> where it.size <= 12
+
+fn readings_in(filings: Filings) -> List<Reading> {
+  filings.map(((source, when, level)) => Reading {
+    artwork: source.artwork,
+    humidity: level.humidity,
+    taken_at: when.moment(),
+    sensor: source.sensor,
+  })
+}
+
+fn question_between(one: When, other: When, hold: Hold) -> Question {
+  from = min(one.moment(), other.moment())
+  before = max(max(one.moment(), other.moment()), from + 1us)
+  Question { artwork: "vase", from, before, low: 45, high: 55, hold: hold.minutes }
+}
+
+test "a report agrees with the model" (filings: Filings, start: When, end: When, hold: Hold) {
+  (filed, question) = (readings_in(filings), question_between(start, end, hold))
+  expect answer(state_with(filed), question) == model_report(filed, question)
+}
+
+test "neither the order of arrival nor a repeated message changes a report" (
+  filings: Filings,
+  start: When,
+  end: When,
+  hold: Hold,
+  seed: u32,
+) {
+  (filed, question) = (readings_in(filings), question_between(start, end, hold))
+  var rng = random.new(seed), jumbled = List<Reading>()
+  for reading in filed { jumbled.grow_by(1 + rng.below(3), reading) }
+  rng.shuffle(edit jumbled)
+  expect answer(state_with(jumbled), question) == answer(state_with(filed), question)
+}
+
+// Generated lists are short, so this has many sensors at once, and more runs than are listed.
+test "a busy history agrees with the model" {
+  (sensor_count, hold) = each((1, 5), (3, 10), (40, 90))
+  var rng = random.new(7)
+  filed = List.filled_by(400, _ => {
+    sensor = "sensor {rng.below(sensor_count)}"
+    sent(Percent.units(4000 + rng.below(2000)), at("00:00") + 5m * rng.below(900), sensor)
+  })
+
+  question = Question {
+    artwork: "vase",
+    from: at("07:00"),
+    before: at("01:00", 7),
+    low: 45,
+    high: 55,
+    hold,
+  }
+
+  report = answer(state_with(filed), question)
+  expect report == model_report(filed, question)
+  expect sensor_count > 1 or (report.spell_count > 100 and report.gap_count > 100)
 }

@@ -29,11 +29,14 @@ pub fn add_routes(edit router: http.Router<()>) {
     database.read(request, state => list_set_aside(state, query))
   })
 
-  router.read("GET /report", (_: Anyone, request: Request, unread: Later<ReportQuery>) => {
-    question = question_in(read_strictly(unread, request))
-    database.read(request, state => {
-      check_identifier(question.artwork, state.artworks)
-      report.answer(state, question)
+  // With the usual 250 ms of CPU time, a long report would wait behind all of the filing.
+  router.with(http.Options { cpu: 30s }, group => {
+    group.read("GET /report", (_: Anyone, request: Request, unread: Later<ReportQuery>) => {
+      question = question_in(read_strictly(unread, request))
+      database.read(request, state => {
+        check_identifier(question.artwork, state.artworks)
+        report.answer(state, question)
+      })
     })
   })
 }

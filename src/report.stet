@@ -6,7 +6,7 @@ import ./readings { Humidity, Percent }
 import ./runs { Run, Runs }
 import ./state { State }
 import ./swings { Swings }
-import ./timeline { Period }
+import ./timeline { Period, Reader }
 
 pub type HoldMinutes = Int where 1 <= it <= 2880
 
@@ -38,16 +38,17 @@ pub fn answer(state: State, question: Question) -> Report {
   safe = SafeRange { low: question.low, high: question.high }
   var whole = Tally {}, days = List<Day>(), from = question.from
   var out_of_range = Runs(), unknown = Runs(), changes = Swings()
+  var reader = Reader(question.artwork, question.from, 1m * question.hold)
   while from < question.before {
     day = Period { from, before: min(from + 24h, question.before) }
-    used = timeline.readings_used(state, question.artwork, day, 1m * question.hold)
-    for held in used {
+    reader.move_to(state, day)
+    for held in reader.used {
       // A reading that still holds from the day before was added then.
       if held.taken_at >= from or days.is_empty() { changes.add(held) }
     }
 
     var today = Tally {}
-    for stretch in timeline.stretches(used, day) {
+    for stretch in timeline.stretches(reader.used, day) {
       today.add(stretch, safe)
       whole.add(stretch, safe)
       match safe.judge(stretch) {

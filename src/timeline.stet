@@ -16,46 +16,57 @@ pub fn widest(one: Extremes?, other: Extremes?) -> Extremes? {
 }
 
 // A reading, with the moment at which it stops holding.
-pub data Held { taken_at: Moment, until: Moment, humidity: Humidity }
+pub data Held { taken_at: Moment, until: Moment, humidity: Humidity, sensor: Text? }
 
 // A time during which the lowest and highest readings that hold stay the same. It has no extremes
 // if none holds.
 pub data Stretch { period: Period, extremes: Extremes? }
 
-data Sample { taken_at: Moment, sensor: Text?, humidity: Humidity }
-
-// The artwork's readings that hold at some moment of the period, earliest first. Each is cut off at
-// the period's end.
-pub fn readings_used(state: State, artwork: Text, period: Period, hold: Duration) -> List<Held> {
-  samples = samples_in(state, artwork, Period { ..period, from: period.from - hold })
-  with_ends(samples, hold, period.before).filter(held => held.until > period.from)
+// Goes through an artwork's history one period after another, and reads each row once.
+pub type Reader {
+  artwork: Text,
+  hold: Duration,
+  unread_from: Moment,
+  // The readings that hold at some moment of the latest period, earliest first. One that holds past
+  // its end may yet be cut short by the next period's.
+  pub readonly used: List<Held> = [],
 }
 
-fn samples_in(state: State, artwork: Text, period: Period) -> List<Sample> {
-  rows = state.readings.all().under(artwork)
-  rows.from((artwork, period.from)).before((artwork, period.before)).map(row => {
-    Sample { taken_at: row.key().1, sensor: row.value().sensor, humidity: row.value().humidity }
-  })
+pub fn Reader.new(artwork: Text, from: Moment, hold: Duration) -> Reader {
+  Reader { artwork, hold, unread_from: from - hold }
 }
 
-// The samples have to be earliest first. None holds past `end`.
-fn with_ends(samples: [Sample], hold: Duration, end: Moment) -> List<Held> {
-  // This goes backward, so that each sensor's next reading is known.
-  var next_by_sensor = Map<Text?, Held>(), found = List<Held>()
-  for sample in reverse samples {
-    replaced_at = match next_by_sensor.get(sample.sensor) {
-      none => end
-      // Readings with the same timestamp hold together.
-      some(next) => if next.taken_at == sample.taken_at { next.until } else { next.taken_at }
-    }
-
-    until = min(sample.taken_at + hold, replaced_at)
-    held = Held { taken_at: sample.taken_at, until, humidity: sample.humidity }
-    next_by_sensor[sample.sensor] = held
-    found.push(held)
+// The period has to begin where the last one ended.
+pub fn Reader.move_to(edit self, state: State, period: Period) {
+  rows = state.readings.all().under(@artwork)
+  for row in rows.from((@artwork, @unread_from)).before((@artwork, period.before)) {
+    (taken_at, filed) = (row.key().1, row.value())
+    until = taken_at + @hold
+    @used.push(Held { taken_at, until, humidity: filed.humidity, sensor: filed.sensor })
   }
 
-  found.reversed()
+  @unread_from = period.before
+  end_replaced(edit @used)
+  @used.retain(held => held.until > period.from)
+}
+
+// One of a sensor's timestamps, and its next later one.
+data Succession { taken_at: Moment, next: Moment? }
+
+// Ends each reading by its sensor's next later timestamp. The readings have to be earliest first.
+fn end_replaced(edit all: [Held]) {
+  var earliest_seen = Map<Text?, Succession>()
+  for i in reverse 0..all.size {
+    taken_at = all[i].taken_at
+    next = match earliest_seen.get(all[i].sensor) {
+      none => none
+      // Readings with the same timestamp hold together.
+      some(seen) => if seen.taken_at == taken_at { seen.next } else { some(seen.taken_at) }
+    }
+
+    if next is some(replaced_at) { all[i].until = min(all[i].until, replaced_at) }
+    earliest_seen[all[i].sensor] = Succession { taken_at, next }
+  }
 }
 
 // Cuts the whole period into stretches, in order. The readings have to be earliest first.
@@ -85,28 +96,31 @@ pub fn stretches(used: [Held], period: Period) -> List<Stretch> {
 
 pub type Side = dry | damp
 
-pub fn Side.is_further(self, one: Held, other: Held) -> Bool {
+pub fn Side.is_further(self, one: Humidity, other: Humidity) -> Bool {
   match self {
-    :dry => one.humidity < other.humidity
-    :damp => one.humidity > other.humidity
+    :dry => one < other
+    :damp => one > other
   }
 }
 
+data Ranked { humidity: Humidity, until: Moment }
+
 // The readings that have begun to hold, with the one that's furthest to that side first. It's a
 // heap because any number of sensors may hold at once.
-type Ranking { side: Side, heap: Heap<Held> = Heap() }
+type Ranking { side: Side, heap: Heap<Ranked> = Heap() }
 
 fn Ranking.add(edit self, held: Held) {
   side = @side
-  @heap.push(held, (one, other) => side.is_further(one, other))
+  ranked = Ranked { humidity: held.humidity, until: held.until }
+  @heap.push(ranked, (one, other) => side.is_further(one.humidity, other.humidity))
 }
 
 // The first reading that still holds. Those ahead of it are dropped, so `now` mustn't go back.
-fn Ranking.first_at(edit self, now: Moment) -> Held? {
+fn Ranking.first_at(edit self, now: Moment) -> Ranked? {
   side = @side
   loop {
     first = try @heap.peek()
     if first.until > now { return first }
-    @heap.pop((one, other) => side.is_further(one, other))
+    @heap.pop((one, other) => side.is_further(one.humidity, other.humidity))
   }
 }

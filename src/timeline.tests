@@ -18,9 +18,15 @@ fn state_with(filed: [(Text?, Int, Humidity)]) -> State {
 
 const hour = Period { from: minute(0), before: minute(60) }
 
+fn used_in_hour(state: State, artwork: Text) -> List<Held> {
+  var reader = Reader(artwork, hour.from, 30m)
+  reader.move_to(state, hour)
+  reader.used
+}
+
 // The first hour's stretches, with a hold of 30 minutes.
 fn described(filed: [(Text?, Int, Humidity)]) -> Text {
-  used = readings_used(state_with(filed), "vase", hour, 30m)
+  used = used_in_hour(state_with(filed), "vase")
   parts = stretches(used, hour).map(stretch => {
     known = stretch.extremes.map(extremes => "{extremes.lowest}-{extremes.highest}") else "unknown"
     "{minutes(stretch.period.from)}..{minutes(stretch.period.before)} {known}"
@@ -50,10 +56,19 @@ test "readings with the same timestamp hold together, and end together" {
 
 test "a reading from before the period is used only if it still holds at the start" {
   state = state_with([("a", -30, 1), ("b", -29, 2), ("c", -5, 3), ("c", 0, 4), ("c", 60, 5)])
-  expect readings_used(state, "vase", hour, 30m) == [
-    Held { taken_at: minute(-29), until: minute(1), humidity: 2 },
-    Held { taken_at: minute(0), until: minute(30), humidity: 4 },
+  expect used_in_hour(state, "vase") == [
+    Held { taken_at: minute(-29), until: minute(1), humidity: 2, sensor: "b" },
+    Held { taken_at: minute(0), until: minute(30), humidity: 4, sensor: "c" },
   ]
 
-  expect readings_used(state, each("vas", "vase 2"), hour, 30m) == []
+  expect used_in_hour(state, each("vas", "vase 2")) == []
+}
+
+test "a reading is carried into the next period, whose readings may end it" {
+  state = state_with([("a", 20, 1), ("b", 50, 2), ("b", 65, 3)])
+  var reader = Reader("vase", hour.from, 30m)
+  reader.move_to(state, hour)
+  reader.move_to(state, Period { from: minute(60), before: minute(120) })
+  expect reader.used.map(held => (minutes(held.taken_at), minutes(held.until)))
+    == [(50, 65), (65, 95)]
 }

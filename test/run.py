@@ -1,6 +1,7 @@
 #!/usr/bin/env python3
-# Checks the built server on real sockets and a real disk, with many sensors and the largest
-# messages. The test runner sets PROGRAM and PORT.
+# Checks the built server on real sockets and a real disk, with many sensors, the largest
+# messages and the longest report. The test runner sets PROGRAM and PORT.
+import datetime
 import json
 import os
 import random
@@ -141,6 +142,57 @@ def check_logger():
         time.sleep(0.05)
 
 
+YEAR_START = datetime.datetime(2028, 1, 1)
+YEAR_MINUTES = 366 * 24 * 60
+
+
+def reading(artwork, sensor, humidity, **offset):
+    taken_at = (YEAR_START + datetime.timedelta(**offset)).isoformat()
+    element = f'[chamber@32473 artwork="{artwork}" humidity="{humidity}"]'
+    return framed(f"<134>1 {taken_at}Z {sensor} hygro - - {element}".encode())
+
+
+def year_report(artwork, hold):
+    period = "from=2028-01-01T00:00:00Z&before=2029-01-01T00:00:00Z"
+    query = f"artwork={artwork}&{period}&low=45&high=55&hold={hold}"
+    with opener.open(f"http://127.0.0.1:{HTTP_PORT}/report?{query}") as reply:
+        return json.load(reply)
+
+
+# Every other minute is out of range.
+def check_year():
+    send(b"".join(reading("loan", "a", 50 + n % 2 * 10, minutes=n) for n in range(YEAR_MINUTES)))
+    for hold in [1, 2880]:
+        year = year_report("loan", hold)
+        assert year["seconds_in_range"] == year["seconds_out_of_range"] == YEAR_MINUTES * 30
+        assert (year["mean"], year["largest_swing"], year["gap_count"]) == (55, 10, 0)
+        assert (year["spell_count"], len(year["spells"])) == (YEAR_MINUTES // 2, 100)
+        assert [day["mean"] for day in year["days"]] == [55] * 366
+
+
+# While reports run, a sensor keeps sending a new highest humidity, for the year's first day and
+# then for its last. A report that mixed two instants would find the last day ahead of the first.
+def check_one_instant():
+    seen = set()
+
+    def ask_several():
+        for _ in range(3):
+            days = year_report("loan", 30)["days"]
+            first, last = (round(days[n]["highest"] * 100) for n in [0, 365])
+            assert first - last in [0, 1], (first, last)
+            seen.add(first)
+
+    with ThreadPoolExecutor(2) as pool:
+        askers = [pool.submit(ask_several) for _ in range(2)]
+        for hundredths in range(6001, 10_001):
+            if all(asker.done() for asker in askers):
+                break
+            send(b"".join(reading("loan", "b", hundredths / 100, days=n) for n in [0, 365]))
+        for asker in askers:
+            asker.result()
+    assert len(seen) > 1, "nothing was filed while the reports ran"
+
+
 server = start()
 try:
     send_many()
@@ -152,6 +204,8 @@ try:
     check_history()
     check_first_bytes()
     check_logger()
+    check_year()
+    check_one_instant()
 
     server.terminate()
     assert server.wait(30) == 0, "the server didn't stop cleanly"

@@ -2,7 +2,7 @@
 import json { Json }
 import time
 import ./readings { Humidity, Percent }
-import ./timeline { Extremes, Stretch }
+import ./timeline { Extremes, Period, Stretch }
 
 // It includes both ends.
 pub data SafeRange { low: Humidity, high: Humidity }
@@ -23,6 +23,11 @@ pub data Figures is Json {
   mean: Percent?,
 }
 
+// The three times together, in microseconds.
+pub spec fn Figures.total(self) -> Int {
+  @seconds_in_range.micros() + @seconds_out_of_range.micros() + @seconds_unknown.micros()
+}
+
 pub fn Figures.verdict(self) -> Condition {
   if @seconds_out_of_range > 0s { return :out_of_range }
   if @seconds_unknown > 0s { :unknown } else { :in_range }
@@ -38,7 +43,27 @@ pub data Tally {
   doubled_sum: Int = 0,
 }
 
+// Whether its three times add up to the period's length.
+pub spec fn Tally.spans(self, period: Period) -> Bool {
+  @in_range >= 0s
+    and @out_of_range >= 0s
+    and @unknown >= 0s
+    and @in_range.micros() + @out_of_range.micros() + @unknown.micros()
+      == period.before.micros() - period.from.micros()
+}
+
+// Whether it's `was` with the stretch added.
+pub spec fn Tally.has_added(self, was: Tally, stretch: Stretch, safe: SafeRange) -> Bool {
+  (condition, length) = (safe.judge(stretch), stretch.period.length())
+  @in_range == was.in_range + (if condition == :in_range { length } else { 0s })
+    and @out_of_range == was.out_of_range + (if condition == :out_of_range { length } else { 0s })
+    and @unknown == was.unknown + (if condition == :unknown { length } else { 0s })
+    and @extremes == timeline.widest(was.extremes, stretch.extremes)
+}
+
 pub fn Tally.add(edit self, stretch: Stretch, safe: SafeRange) {
+  claim @has_added(old self, stretch, safe)
+
   length = stretch.period.length()
   match safe.judge(stretch) {
     :in_range => @in_range += length

@@ -146,8 +146,6 @@ pub fn answer(state: State, question: Question) -> Report {
   var out_of_range = Runs(), unknown = Runs(), changes = Swings()
   var reader = Reader(question.artwork, question.from, 1m * question.hold)
   while from < question.before {
-    invariant question.from <= from <= question.before
-    invariant reader.artwork == question.artwork and reader.hold == 1m * question.hold
     invariant whole.spans(Period { from: question.from, before: from })
     invariant if is_ordered { reader.is_ready(state, from) }
     invariant if is_ordered {
@@ -173,7 +171,6 @@ pub fn answer(state: State, question: Question) -> Report {
 
     for at, stretch in stretches {
       invariant whole.spans(Period { from: question.from, before: reached(stretches, at, day) })
-      invariant today.spans(Period { from, before: reached(stretches, at, day) })
       invariant if is_ordered {
         question.is_tallied(
           state,

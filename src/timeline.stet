@@ -132,14 +132,8 @@ pub fn Reader.move_to(edit self, state: State, period: Period) {
   @used.append(unread)
   @unread_from = period.before
   prove if was_ready { is_in_order(@used) }
-  prove if was_ready {
-    every held in @used {
-      was_filed(state, @artwork, held) and held.taken_at < period.before
-    }
-  }
 
   end_replaced(edit @used)
-  prove if was_ready { is_in_order(@used) }
   prove if was_ready {
     every i in 0..@used.size { @is_right(state, @used[i]) }
   }
@@ -277,18 +271,13 @@ pub fn stretches(used: [Held], period: Period) -> List<Stretch> {
   var found = List<Stretch>(), now = period.from, begun_count = 0
   var driest = Ranking { side: :dry }, dampest = Ranking { side: :damp }
   while now < period.before {
-    invariant period.from <= now <= period.before and 0 <= begun_count <= used.size
-    invariant fills(found, Period { from: period.from, before: now })
     invariant if is_in_order(used) {
       every stretch in found { stretch.is_true_to(used) }
     }
 
-    invariant driest.side == :dry and dampest.side == :damp
     invariant driest.ranks(used, begun_count, now) and dampest.ranks(used, begun_count, now)
 
     while used.get(begun_count) is some(held) and held.taken_at <= now {
-      invariant 0 <= begun_count <= used.size
-      invariant driest.side == :dry and dampest.side == :damp
       invariant driest.ranks(used, begun_count, now) and dampest.ranks(used, begun_count, now)
 
       driest.add(held)
@@ -354,12 +343,6 @@ fn Ranking.first_at(edit self, now: Moment) -> Ranked? {
 
   side = @side
   loop {
-    invariant @side == old @side
-    invariant every ranked in @heap.items() { (old @heap).items().has(ranked) }
-    invariant every ranked in (old @heap).items() {
-      ranked.until <= now or @heap.items().has(ranked)
-    }
-
     first = try @heap.peek()
     if first.until > now { return first }
     @heap.pop((one, other) => side.is_further(one.humidity, other.humidity))

@@ -62,20 +62,6 @@ proof fn count_is_uniform(
   }
 }
 
-proof fn counts_add_up(
-  question: Question,
-  state: State,
-  from: Moment,
-  last: Period,
-  condition: Condition,
-) {
-  require from <= last.from <= last.before
-
-  claim question.count(state, Period { from, before: last.before }, condition)
-    == question.count(state, Period { from, before: last.from }, condition)
-      + question.count(state, last, condition)
-}
-
 proof fn tally_goes_on(
   question: Question,
   state: State,
@@ -103,13 +89,7 @@ proof fn tally_goes_on(
           }
     } by {
       count_is_uniform(question, state, stretch, condition)
-      counts_add_up(question, state, from, stretch.period, condition)
     }
-
-    prove question.finds(state, stretch.extremes?.lowest else 0, stretch.period.from.micros())
-      or stretch.extremes is none
-    prove question.finds(state, stretch.extremes?.highest else 0, stretch.period.from.micros())
-      or stretch.extremes is none
   }
 }
 

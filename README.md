@@ -35,8 +35,52 @@ Open these in a browser, or fetch them. Each gives JSON.
 
 Readings and set-aside messages come latest first. A page has up to 100 items, or up to 1,000 with `limit`. If there are more, it has a `next`, which you pass back as `cursor`. A parameter that a listing doesn't have gets 400, even if it's empty, and the response names it in `field`.
 
+## Reporting on a safe range
+`/report` says whether an artwork stayed within a safe range during a period, such as a loan. It describes the history as it stood at one instant, and changes nothing.
+
+| Parameter | Meaning |
+|-|-|
+| `artwork` | As for `/readings`. One with no readings isn't an error. |
+| `from`, `before` | The period, which includes only its start. It's longer than zero, and 366 days at most. Write an offset's `+` as `%2B`. |
+| `low`, `high` | The safe range, which includes both. Each is a plain decimal from 0 to 100, with two places at most. |
+| `hold` | How long a reading may hold, in whole minutes from 1 to 2,880. It's 30 by default, and the only optional one. |
+
+A missing, bad or unknown parameter gets 400, and is named in `field`. A bad period names `before`, and a reversed range names `high`.
+
+A reading holds from its timestamp until the same sensor's next later one for that artwork, or for `hold` minutes if that's sooner. Readings with no sensor count as one sensor's. A moment is *unknown* if no reading holds, *out of range* if any that holds is outside the safe range, and otherwise *in range*. The report uses the readings that hold at some moment of the period, even if they were taken before it.
+
+Say that a sensor sent 50 at 10:00, 55 at 10:10, 58 at 10:20, 44 at 10:30, 45 at 10:40 and 52 at 11:30:
+
+    curl 'http://127.0.0.1:8080/report?artwork=vase&from=2027-01-04T10:00:00Z&before=2027-01-04T12:00:00Z&low=45&high=55'
+
+    {
+      "artwork": "vase", "from": "2027-01-04T10:00:00.000Z", "before": "2027-01-04T12:00:00.000Z",
+      "low": 45.00, "high": 55.00, "hold": 30,
+      "verdict": "out_of_range",
+      "seconds_in_range": 4800, "seconds_out_of_range": 1200, "seconds_unknown": 1200,
+      "lowest": 44.00, "highest": 58.00, "mean": 49.80, "largest_swing": 14.00,
+      "spell_count": 1,
+      "spells": [{"from": "2027-01-04T10:20:00.000Z", "before": "2027-01-04T10:40:00.000Z",
+                  "seconds": 1200, "lowest": 44.00, "highest": 58.00}],
+      "gap_count": 1,
+      "gaps": [{"from": "2027-01-04T11:10:00.000Z", "before": "2027-01-04T11:30:00.000Z", "seconds": 1200}],
+      "days": [{"from": "2027-01-04T10:00:00.000Z",
+                "seconds_in_range": 4800, "seconds_out_of_range": 1200, "seconds_unknown": 1200,
+                "lowest": 44.00, "highest": 58.00, "mean": 49.80}]
+    }
+
+- `verdict` is `out_of_range` if any moment is, else `unknown` if any moment is, else `in_range`.
+- The seconds are exact, with any fraction. `lowest` and `highest` are of the readings used.
+- `mean` is weighted by time, over the moments that aren't unknown. A moment's humidity is halfway between the lowest and highest that hold then. Only the result is rounded, with a half going up.
+- `largest_swing` is the greatest difference between readings used whose timestamps are at most 24 hours apart.
+- `spells` are the unbroken stretches out of range, and `gaps` the unknown ones, as when a sensor was dead. Each list has the 100 longest, longest first and earliest first on a tie. The counts take in all of them.
+- `days` go in steps of 24 hours from the period's start, so ask from local midnight to get local days. The last may be shorter.
+- Where no reading holds at all, `lowest`, `highest`, `mean` and `largest_swing` are left out.
+
+A year of readings by the minute takes about half a second, or two seconds while sensors send as fast as the server can file. Like any request, a report is stopped with an error after 30 seconds, or if it needs over 256 MiB. That takes tens of millions of readings in the period, or millions within a few days.
+
 ## What's proved
-The proofs cover the way from a connection's bytes to the stored history. They take Stet's own libraries on trust, such as the store, the listener and the calendar.
+The proofs cover the way from a connection's bytes to the stored history, and from there to a report's verdict. They take Stet's own libraries on trust, such as the store, the listener and the calendar.
 
 - **Split or packed** (src/streams.stet, src/collector.stet). However a connection's bytes are cut into reads, its messages come out the same, in order, with none skipped or repeated. Each is saved before the server waits for the next. This assumes that the listener hands over a connection that hasn't been read from.
 - **Later messages.** A bad or overlong message doesn't hide the ones after it, unless it's the first and begins with `/`. Nor do line endings between them. A byte inside a message's count is never passed over as one. No input can crash or hang the parsers. The server only gives up a connection after a bad length, a first message that begins with `/`, a failed read or a failed save.
@@ -49,11 +93,14 @@ The proofs cover the way from a connection's bytes to the stored history. They t
 - **Never changed.** No save changes or removes a reading or a set-aside message. That's also checked as the server runs.
 - **Counts.** An artwork's `reading_count` is the number of its readings, in any store that only this program has written.
 - **The right history** (src/history.stet). A history shows only readings that were filed under the artwork that was asked for, as they were filed.
+- **Counted once** (src/report.stet). A report's three times add up to the length of its period.
+- **The verdict** (src/report.stet, src/timeline.stet). A report says `in_range` only if one of that artwork's readings holds at every moment, and none that holds is outside the range. The verdict, and the three times, `lowest` and `highest` of the period and of each day, are exactly those that the stored readings give. So neither the order of arrival nor a repeated message changes them. This assumes that the store finds just the readings between two timestamps when it's asked to, which is only tested.
 
 ## What's only tested
 - **Keeping the data.** That a failed save is tried again, and what survives a crash, a power failure, a full disk or a shutdown. These are simulated.
 - **Seeing all of it.** That the listings leave nothing out, their order, periods and pages, the way from a URL to the JSON, and refusing an unknown parameter.
+- **The rest of a report.** Its `mean`, `largest_swing`, spells and gaps, and that order and repeats don't change them. src/report.tests compares whole reports with a slow model. Reading its parameters, writing its JSON and its describing one instant are only tested too.
 - **A reading's details.** Its `sensor` and `received_at`.
 - **Connections.** Sensors that send at once, the timeouts, what's kept of a message that was cut off, that a line ending doesn't count as the start of one, and that the listener hands over first bytes that look like HTTP, TLS or STUN.
 
-src/main.tests also sends generated streams, cut at generated places, through the whole server, and test/run.py runs the built server with 50 sensors and the largest messages.
+src/main.tests also sends generated streams, cut at generated places, through the whole server, and test/run.py runs the built server with 50 sensors, the largest messages and reports on a year of readings while more are filed.

@@ -6,15 +6,17 @@ None.
 ## Rules that must always hold
 1. A message comes out the same whether it arrives whole, split across reads or packed together with others. What's filed and what's set aside never depend on that.
 2. An escaped quote, backslash or closing bracket never ends a value early.
-3. A reading is filed only under the artwork that its message names, with the sensor's own timestamp.
+3. A reading is filed only under the artwork that its message or form names, with the timestamp that it gives.
 4. A message with no clear artwork or no believable humidity is never filed. It's set aside with a reason.
 5. A message that's set aside doesn't stop the ones after it from being filed. The only exceptions are a bad length, and a connection's first message if it begins with `/`.
 6. Once I've seen a reading in the history, it's never changed or lost, even if the power fails.
 7. Line endings between messages change nothing, and a byte inside a message's count is never passed over as one.
-8. A web page can't file a reading.
+8. A web page can't file a reading, as a message or as a form.
 9. A report counts every moment of its period exactly once, so its three times add up to the period's length.
 10. A report says `in_range` only if that artwork's readings cover the whole period and none that holds is outside the range.
 11. Neither the order in which readings arrived nor a message that was sent twice changes a report.
+12. A reading that got 201 is in the history, even if the power fails straight afterwards.
+13. A form that gets 400 changes nothing.
 
 ## Other rules
 The owner has settled these:
@@ -31,6 +33,11 @@ The rest:
 - An artwork needn't be registered. Its identifier is 1 to 256 bytes of UTF-8, with no space at either end and no invisible character, such as a control character, a zero-width space or joiner, a soft hyphen or a byte order mark.
 - Asking for the history or a report of an unclear identifier is an error, unless an earlier version filed readings under it.
 - A parameter that a listing or the report doesn't have is reported ahead of any bad or missing one, and only the first is named. One with no name, as in `?=1`, gets 400 with no `field`.
+- A form gets 403 if it has an `Origin`, `Referer` or `Sec-Fetch-Site` header, whatever site that names, since a browser sent it (rule 8).
+- Only a form's first fault is named. A parameter in the URL comes first, then an unknown field, then one that's missing, repeated or badly encoded, and then a bad value.
+- A form's field is bad if it has a malformed percent escape or isn't UTF-8, as a listing's parameter is.
+- A form that's sent twice is filed twice, even with the same `Idempotency-Key`.
+- A form doesn't wait for a full or failing disk, as a message does. It gets its error, and the server doesn't try again.
 - A humidity is a plain decimal, with no exponent, plus sign or unit. It's rounded to two places, with a half going up, after its range is checked.
 - A report's `low` and `high` are written like a humidity, but are never rounded, so even `45.000` is refused.
 - A report's `from` and `before` are read as in `/readings`, so anything finer than a microsecond is dropped.

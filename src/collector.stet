@@ -1,12 +1,10 @@
 // Handles one sensor's connection. Syslog has no replies, so nothing is ever sent on it.
 import backoff
 import net
-import tasks
 import server/listener
-import server/rules
 import ./frames
 import ./outcomes { judge, set_aside }
-import ./state { database, Arrival, Batch, State }
+import ./state { try_to_save, Arrival, Batch }
 import ./streams { frame_after, is_in_gap, is_last, is_web_request }
 
 const max_batch_size = 1000
@@ -225,15 +223,4 @@ fn Sender.save(edit self, batch: Batch, _source: listener.Connection) {
     @saved_count += batch.size
     return
   }
-}
-
-// A shutdown that has run out of time cancels the session, and what it holds still gets this try.
-fn try_to_save(batch: Batch) {
-  claim before State.record_all(_, recorded) { recorded == batch }
-  claim if succeeds { State.record_all called }
-
-  tasks.uncanceled(
-    10s,
-    () => database.change(rules.no_caller(), (state, _) => state.record_all(batch)),
-  )
 }

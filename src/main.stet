@@ -16,10 +16,10 @@ import ./state { database }
 
 // Nothing is stored but the batches that the collector's claims are about.
 claim never uses state.State.record except [state.State.record_all]
-claim never uses state.State.record_all except [collector.try_to_save]
-claim never uses saved_state.Database.change except [collector.try_to_save]
+claim never uses state.State.record_all except [state.try_to_save]
+claim never uses saved_state.Database.change except [state.try_to_save]
 claim never uses saved_state.Database.write
-claim never uses collector.try_to_save except [collector.Sender.save]
+claim never uses state.try_to_save except [collector.Sender.save]
 
 data Options is cli.Cli {
   syslog: net.Address,  // where sensors connect

@@ -92,7 +92,7 @@ data ReadingsQuery is http.Query {
   cursor: Text = "",
 }
 
-data ShownReading { taken_at: Moment, humidity: Humidity, sensor: Text?, received_at: Moment }
+pub data ShownReading { taken_at: Moment, humidity: Humidity, sensor: Text?, received_at: Moment }
 data ReadingsPage is Json { artwork: Text, readings: List<ShownReading>, next: Text? }
 
 // An unclear identifier is refused, since an empty history would hide the mistake. But stored data

@@ -10,20 +10,21 @@ import server/http
 import server/listener
 import server/saved_state
 import server/saved_state_disk
+import ./by_hand
 import ./collector
 import ./history
 import ./state { database }
 
-// Nothing is stored but the batches that the collector's claims are about.
+// Nothing is stored but the batches that the collector's claims are about, and forms' readings.
 claim never uses state.State.record except [state.State.record_all]
 claim never uses state.State.record_all except [state.try_to_save]
 claim never uses saved_state.Database.change except [state.try_to_save]
 claim never uses saved_state.Database.write
-claim never uses state.try_to_save except [collector.Sender.save]
+claim never uses state.try_to_save except [collector.Sender.save, by_hand.file]
 
 data Options is cli.Cli {
   syslog: net.Address,  // where sensors connect
-  http: net.Address,    // where conservators read the history
+  http: net.Address,    // where conservators read the history and enter readings
   data: cli.File?,      // the folder that holds it (data by default)
 }
 
@@ -39,6 +40,11 @@ fn serve_sensors(address: net.Address) {
   if not has_listened { tasks.quit(1) }
 }
 
+fn add_routes(edit router: http.Router<()>) {
+  history.add_routes(edit router)
+  by_hand.add_route(edit router)
+}
+
 fn serve_history(address: net.Address) {
   http.serve(
     address.host,
@@ -46,7 +52,7 @@ fn serve_history(address: net.Address) {
     http.Config { max_connections: 256 },
     auth.no_sign_in,
     http.json_errors,
-    history.add_routes,
+    add_routes,
     store: database.upkeep(),
   )
 }

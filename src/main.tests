@@ -1,7 +1,7 @@
 // These tests run the real main on a simulated network, disk and clock.
 import server/scenarios {
-  anonymous, checkpoint, close, connect_to, power_loss, send_sigterm, set_disk_fault, start, wait,
-  write_bytes,
+  anonymous, checkpoint, close, connect_to, kill, power_loss, send_sigterm, set_disk_fault, start,
+  wait, write_bytes,
 }
 import ./samples { Piece, framed, joined, report, unframed }
 
@@ -691,6 +691,130 @@ test "a report takes each parameter up to its limits" {
     }
 
     expect anonymous().get(report_path("before=2028-01-05T10:00:00Z")).int_at("days.size") == 366
+  })
+}
+
+// ## Readings taken by hand
+
+// A form for the vase, at that time on 2027-01-04.
+fn form_at(clock: Str, humidity: Str) -> Text {
+  "artwork=vase&humidity={humidity}&taken_at=2027-01-04T{clock}Z"
+}
+
+const good_form = form_at("11:10:00", "48.5")
+
+fn enter(form: Str) -> scenarios.Reply { anonymous().post("/readings", form, :form) }
+
+fn counts() -> List<Text> { column("/artworks", "artworks", "reading_count") }
+
+test "a form's reading is shown as it will be listed, and outlasts a kill or a power failure" {
+  cuts_power = each(false, true)
+  with_server(() => {
+    reply = enter(good_form)
+    if cuts_power { power_loss() } else { kill() }
+    start([])
+
+    received_at = reply.text_at("received_at")
+    fields = `"taken_at":"2027-01-04T11:10:00.000Z","humidity":48.50,"sensor":"by hand",`
+      + "\"received_at\":\"{received_at}\""
+    expect reply.status() == 201 and reply.body == `{"artwork":"vase",` + fields + "}"
+    expect received_at.starts_with("2027-03-01T09:")
+    expect anonymous().get("/readings?artwork=vase").body
+      == `{"artwork":"vase","readings":[{` + fields + "}]}"
+    expect counts() == ["1"] and reasons() == []
+  })
+}
+
+// A report's verdict, three times and mean, from 10:00 to that time.
+fn summary_until(clock: Str) -> Text {
+  reply = anonymous().get(report_path("before=2027-01-04T{clock}Z"))
+  ["verdict", "seconds_in_range", "seconds_out_of_range", "seconds_unknown", "mean"]
+    .map(name => reply.text_at(name))
+    .join(" ")
+}
+
+test "a reading that's entered by hand fills a report's gap" {
+  stream = reading_at("10:00:00", "50") + reading_at("11:00:00", "52")
+  with_server(() => {
+    expect connect_and_send("sensor", stream, :whole)
+    expect summary_until("11:30:00") == "unknown 3600 0 1800 51.00"
+
+    expect enter(form_at("10:30:00", "47")).status() == 201
+    expect summary_until("11:30:00") == "in_range 5400 0 0 49.67"
+    reply = anonymous().get(report_path("before=2027-01-04T11:30:00Z"))
+    expect reply.text_at("lowest") == "47.00" and reply.int_at("gap_count") == 0
+    expect humidities("vase") == ["50.00", "47.00", "52.00"]
+  })
+}
+
+test "the readings that were taken by hand count as one sensor's" {
+  with_server(() => {
+    expect connect_and_send("sensor", reading_at("10:00:00", "50"), :whole)
+    expect enter(form_at("10:20:00", "52")).status() == 201
+    expect enter(form_at("10:10:00", "58")).status() == 201
+
+    expect summary_until("10:30:00") == "out_of_range 1200 600 0 51.67"
+    expect anonymous().get(report_path("before=2027-01-04T10:30:00Z")).json_at("spells")
+      == `[{"from":"2027-01-04T10:10:00.000Z","before":"2027-01-04T10:20:00.000Z",`
+        + `"seconds":600,"lowest":50.00,"highest":58.00}]`
+  })
+}
+
+test "a form and a message name the same artwork, each with its own escapes" {
+  form = "artwork=Caf%C3%A9+%22A%22+%5B1%5D%5C%5C2+%26+co&humidity=55.005"
+    + "&taken_at=2027-01-04T12:10:00.000001%2B01:00"
+  with_server(() => {
+    reply = enter(form)
+    expect reply.status() == 201 and reply.text_at("artwork") == `Café "A" [1]\\2 & co`
+    expect reply.text_at("humidity") == "55.01"
+    expect reply.text_at("taken_at") == "2027-01-04T11:10:00.000001Z"
+
+    message = reading_at("10:00:00", "50", `Café \"A\" [1\]\\\\2 & co`)
+    expect connect_and_send("sensor", message, :whole)
+    expect column("/artworks", "artworks", "artwork") == [`Café "A" [1]\\2 & co`]
+    expect counts() == ["2"]
+  })
+}
+
+test "a form that's sent twice is filed twice, even with an idempotency key" {
+  with_server(() => {
+    client = anonymous().with_header("idempotency-key", "0123456789abcdef0123456789abcdef")
+    for _ in 0..2 {
+      expect client.post("/readings", good_form, :form).status() == 201
+    }
+
+    expect humidities("vase") == ["48.50", "48.50"]
+  })
+}
+
+test "forms that are sent at once are all filed, while a sensor sends too" {
+  with_server(() => {
+    _ = tasks.all(
+      () => connect_and_send("sensor", reading_at("11:10:00", "48.5").repeat(1000), :whole),
+      () => tasks.map_index(20, _ => { expect enter(good_form).status() == 201 }),
+    )
+
+    expect counts() == ["1020"]
+  })
+}
+
+test "a web page can't have its visitor's browser send a form, wherever the page is" {
+  with_server(() => {
+    for (name, value) in [
+      ("origin", "https://elsewhere.example"),
+      ("origin", "null"),
+      ("origin", "http://localhost:3000"),
+      ("origin", "http://192.168.1.20"),
+      ("origin", "http://127.0.0.1:8090"),
+      ("referer", "http://elsewhere.example/page"),
+      ("sec-fetch-site", "cross-site"),
+      ("sec-fetch-site", "same-origin"),
+    ] {
+      expect anonymous().with_header(name, value).post("/readings", good_form, :form).status()
+        == 403
+    }
+
+    expect counts() == [] and reasons() == []
   })
 }
 

@@ -185,7 +185,7 @@ pub spec fn rounds_to(text: [u8], humidity: Humidity) -> Bool {
 
 // A sensor that prints a float may send many places, so this rounds to two, with a half going up.
 // The range is checked first, so that 100.001 isn't rounded into it.
-fn parse_humidity(text: Str) -> Humidity {
+pub fn parse_humidity(text: Str) -> Humidity {
   claim succeeds == is_believable(text)
   claim if succeeds { rounds_to(text, result) }
   claim if fails reason {

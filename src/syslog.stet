@@ -205,7 +205,7 @@ fn is_priority_and_version(field: [u8]) -> Bool {
   priority.size <= 3 and priority.parse_digits(10) is some(number) and number <= max_priority
 }
 
-fn parse_timestamp(field: [u8]) -> Moment {
+pub fn parse_timestamp(field: [u8]) -> Moment {
   claim succeeds == is_timestamp(field)
   claim if succeeds { stands_for(field, result) }
 

@@ -1,0 +1,74 @@
+// The HTTP route through which a conservator enters a reading that was taken by hand.
+import error
+import format { Flat }
+import json { Json }
+import server/http { Anyone, Created, Later, Request }
+import server/verbs { Verbs }
+import ./history { ShownReading }
+import ./readings { Artwork, Reading }
+import ./state { try_to_save, Arrival }
+import ./syslog
+
+// A message's host name has no space in it, so no sensor can have this one.
+const sensor = "by hand"
+
+// The fields are text, since the library reads numbers and times more loosely than a message does.
+data ReadingForm is http.Form { artwork: Text, humidity: Text, taken_at: Text }
+
+data Receipt is Json { artwork: Text, reading: Flat<ShownReading> }
+
+pub fn add_route(edit router: http.Router<()>) { router.write("POST /readings", enter) }
+
+// As with sensors, the network is trusted, so there's no limit on how often.
+fn enter(
+  _: Anyone<http.NoLimit>,
+  request: Request,
+  unread: Later<ReadingForm>,
+) -> Created<Receipt> {
+  if is_from_web_page(request) { fail error.forbidden("a web page can't file a reading") }
+  Created(file(reading_in(unread.read())))
+}
+
+// A browser sends Origin with every POST, and a very old one at least Referer. The library's own
+// check isn't enough, since it lets in pages at local addresses, and any that has pointed its own
+// name at this server.
+fn is_from_web_page(request: Request) -> Bool {
+  request.header_bytes("origin") is not none
+    or request.header_bytes("referer") is not none
+    or request.header_bytes("sec-fetch-site") is not none
+}
+
+fn reading_in(form: ReadingForm) -> Reading {
+  artwork = Artwork.of(form.artwork) else fail bad_field("artwork", "it isn't a clear identifier")
+  humidity = readings.parse_humidity(form.humidity) catch _ {
+    fail bad_field("humidity", "it must be a plain decimal from 0 to 100")
+  }
+
+  taken_at = syslog.parse_timestamp(form.taken_at) catch _ {
+    fail bad_field(
+      "taken_at",
+      "it must be a real time such as 2027-01-04T11:10:00Z, with %2B for +",
+    )
+  }
+
+  Reading { artwork, humidity, taken_at, sensor }
+}
+
+fn bad_field(name: Str, why: error.Sentence) -> error.Error {
+  error.with_field(error.bad_request(why), name)
+}
+
+fn file(reading: Reading) -> Receipt {
+  // Each form counts as a connection with one message, so one that's sent twice is filed twice.
+  arrival = Arrival { at: Clock.now(), connection: Random.below(Int.max_value()), number: 1 }
+  try_to_save([(arrival, :filed(reading))])
+
+  shown = ShownReading {
+    taken_at: reading.taken_at,
+    humidity: reading.humidity,
+    sensor: reading.sensor,
+    received_at: arrival.at,
+  }
+
+  Receipt { artwork: reading.artwork, reading: Flat(shown) }
+}

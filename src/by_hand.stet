@@ -2,9 +2,10 @@
 import error
 import format { Flat }
 import json { Json }
-import server/http { Anyone, Created, Later, Request }
+import server/http { Anyone, Body, Created, Later, Request }
 import server/verbs { Verbs }
 import ./history { ShownReading }
+import ./inputs { bad_field }
 import ./readings { Artwork, Reading }
 import ./state { try_to_save, Arrival }
 import ./syslog
@@ -15,6 +16,8 @@ const sensor = "by hand"
 // The fields are text, since the library reads numbers and times more loosely than a message does.
 data ReadingForm is http.Form { artwork: Text, humidity: Text, taken_at: Text }
 
+const field_names: [Str] = ["artwork", "humidity", "taken_at"]
+
 data Receipt is Json { artwork: Text, reading: Flat<ShownReading> }
 
 pub fn add_route(edit router: http.Router<()>) { router.write("POST /readings", enter) }
@@ -23,9 +26,15 @@ pub fn add_route(edit router: http.Router<()>) { router.write("POST /readings", 
 fn enter(
   _: Anyone<http.NoLimit>,
   request: Request,
+  body: Body,
   unread: Later<ReadingForm>,
 ) -> Created<Receipt> {
   if is_from_web_page(request) { fail error.forbidden("a web page can't file a reading") }
+
+  // The library would ignore both of these.
+  inputs.refuse_unknown(inputs.query_of(request), [], "a form's URL has no parameters")
+  inputs.refuse_unknown(body.bytes.utf8_lossy(), field_names, "it isn't a field of this form")
+
   Created(file(reading_in(unread.read())))
 }
 
@@ -52,10 +61,6 @@ fn reading_in(form: ReadingForm) -> Reading {
   }
 
   Reading { artwork, humidity, taken_at, sensor }
-}
-
-fn bad_field(name: Str, why: error.Sentence) -> error.Error {
-  error.with_field(error.bad_request(why), name)
 }
 
 fn file(reading: Reading) -> Receipt {

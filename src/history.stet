@@ -2,10 +2,10 @@
 import error
 import format
 import json { Json }
-import url
 import server/http { Anyone, Later, Request }
 import server/store
 import server/verbs { Verbs }
+import ./inputs
 import ./readings { Artwork, Humidity }
 import ./report { HoldMinutes, Question }
 import ./state { database, Arrival, ArtworkRow, ReadingKey, State }
@@ -45,15 +45,7 @@ pub fn add_routes(edit router: http.Router<()>) {
 // would filter nothing. The names are checked first, since one may be why a field is missing.
 fn read_strictly<Q: http.Query + Owned + http.Input>(query: Later<Q>, request: Request) -> Q {
   fields = format.names_of<Q, http.InQuery>() catch _ { panic("a query is a plain record") }
-  for parameter in url.parse_query(request.target().cut('?').1 else "") {
-    if not fields.has(parameter.name) {
-      fail error.with_field(
-        error.bad_request("it isn't a parameter of this listing"),
-        parameter.name,
-      )
-    }
-  }
-
+  inputs.refuse_unknown(inputs.query_of(request), fields, "it isn't a parameter of this listing")
   query.read()
 }
 

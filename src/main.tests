@@ -85,22 +85,23 @@ test "every route takes its own parameters, and refuses any other" (drawn: Name,
   names = known[..] + ["Limit", "limit[]", "limi", "", drawn]
   with_server(() => {
     expect scenarios.served_routes().size >= 4
-    for (_, path) in scenarios.served_routes() {
-      good = match path {
-        "/readings" => "artwork=vase&from=&before=&limit=5&cursor="
-        "/report" => "{morning_query}&hold="
-        else => "limit=5&cursor="
+    for (method, path) in scenarios.served_routes() {
+      (good, form, status) = match "{method} {path}" {
+        "POST /readings" => ("", good_form, 201)
+        "GET /readings" => ("artwork=vase&from=&before=&limit=5&cursor=", "", 200)
+        "GET /report" => ("{morning_query}&hold=", "", 200)
+        else => ("limit=5&cursor=", "", 200)
       }
 
-      expect anonymous().get("{path}?{good}").status() == 200
+      expect anonymous().call(method, "{path}?{good}", form, :form).status() == status
 
       for name in names {
-        if good.split('&').any(pair => pair.cut('=').0 == name) { continue }
+        if good.split('&').any(pair => pair.starts_with("{name}=")) { continue }
         for value in ["=1", "=", ""] {
           extra = name.percent_encode() + value
           if extra.is_empty() { continue }
           query = if is_first { "{extra}&{good}" } else { "{good}&{extra}" }
-          reply = anonymous().get("{path}?{query}")
+          reply = anonymous().call(method, "{path}?{query}", form, :form)
           expect reply.status() == 400
           if not name.is_empty() { expect reply.text_at("field") == name }
         }
@@ -795,6 +796,90 @@ test "forms that are sent at once are all filed, while a sensor sends too" {
     )
 
     expect counts() == ["1020"]
+  })
+}
+
+// The good form, with this in place of one field.
+fn form_with(field: Str, pairs: Str) -> Text {
+  good_form.split('&').map(pair => if pair.cut('=').0 == field { pairs } else { pair }).join("&")
+}
+
+fn expect_refusal(reply: scenarios.Reply, field: Str) {
+  expect reply.status() == 400 and reply.text_at("field") == field
+}
+
+test "a form names a field that's missing, empty, bad, repeated or unknown, and changes nothing" {
+  refused: List<(Str, List<Str>)> = [
+    ("artwork", ["vase+", "va%E2%80%8Bse", "vase%00", "caf%E9", "50%", "n".repeat(257)]),
+    ("humidity", ["100.001", "4.85e1", "-0.001", "%2B48", "+48", ".5", "48.", "48,5", "48%25"]),
+    (
+      "taken_at",
+      [
+        "-",
+        "2027-01-04T11:10:00",
+        "2027-02-30T11:10:00Z",
+        "2027-01-04T12:10:00+01:00",
+        "2027-01-04T12:10:00%2B0100",
+        "2027-01-04T11:10:00.0000001Z",
+        "2027-01-04t11:10:00z",
+        "2016-12-31T23:59:60Z",
+        "9999-12-31T23:59:59-23:59",
+      ],
+    ),
+  ]
+  with_server(() => {
+    for (field, values) in refused {
+      for value in values {
+        expect_refusal(enter(form_with(field, "{field}={value}")), field)
+      }
+    }
+
+    for pair in good_form.split('&') {
+      field = pair.cut('=').0
+      for pairs in ["", field, "{field}=", "{pair}&{pair}", "{field}=&{pair}", "{pair}&{field}="] {
+        expect_refusal(enter(form_with(field, pairs)), field)
+      }
+    }
+
+    for extra in ["sensor=a", "sensor=", "sensor", "Humidity=1", "_method=GET"] {
+      expect_refusal(enter("{good_form}&{extra}"), extra.cut('=').0)
+    }
+
+    expect_refusal(enter(form_with("artwork", "artwrk=vase")), "artwrk")
+    expect_refusal(enter(""), "artwork")
+    expect_refusal(anonymous().post("/readings?limit=5", good_form, :form), "limit")
+    expect_refusal(anonymous().post("/readings?{good_form}", "", :form), "artwork")
+    expect enter("{good_form}&=1").status() == 400
+    expect counts() == [] and reasons() == []
+
+    for humidity in ["0", "100"] { expect enter(form_at("11:10:00", humidity)).status() == 201 }
+    expect humidities("vase") == ["0.00", "100.00"]
+  })
+}
+
+type Pieces = List<Piece> where it.size <= 5
+
+test "a form is taken just if a message with the same values is, and gives the same reading" (
+  pieces: Pieces,
+  thousandths: u16,
+  second: u8,
+) {
+  artwork = joined(pieces)
+  humidity = "{thousandths / 500}.{(thousandths % 1000).zero_pad(3)}"
+  form = "artwork={artwork.percent_encode()}&humidity={humidity}"
+    + "&taken_at=2027-01-06T10:00:{(second % 64).zero_pad(2)}Z"
+  with_server(() => {
+    expect connect_and_send("sensor", report(artwork, humidity, second % 64), :whole)
+    is_good = reasons() == []
+    expect enter(form).status() == if is_good { 201 } else { 400 }
+    expect counts() == if is_good { ["2"] } else { [] }
+    if not is_good { return }
+
+    for field in ["humidity", "taken_at"] {
+      expect column("/readings?artwork={artwork.percent_encode()}", "readings", field)
+          is [one, other]
+        and one == other
+    }
   })
 }
 

@@ -66,7 +66,10 @@ fn reading_in(form: ReadingForm) -> Reading {
 fn file(reading: Reading) -> Receipt {
   // Each form counts as a connection with one message, so one that's sent twice is filed twice.
   arrival = Arrival { at: Clock.now(), connection: Random.below(Int.max_value()), number: 1 }
-  try_to_save([(arrival, :filed(reading))])
+  try_to_save([(arrival, :filed(reading))]) catch e {
+    // The store has some 4xx failures, which would put the blame on the form.
+    fail if e.status >= 500 { e } else { error.other("couldn't save a form's reading: {e}") }
+  }
 
   shown = ShownReading {
     taken_at: reading.taken_at,

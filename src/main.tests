@@ -1033,3 +1033,49 @@ test "a reset after a short read sets aside the part of a message that was read"
     "random_fault(step, 1), random_fault(step, 2), random_fault(step, 3), random_fault(step, 5)"
   send_through_faults("{steps}, order(3285097824), dice(552839)")
 }
+
+test "a form gets a server error while the disk is full or failing, and works again afterward" {
+  fault = each(scenarios.DiskFault.full, :error)
+  with_server(() => {
+    set_disk_fault(fault)
+    expect enter(form_at("10:00:00", "41")).status() >= 500
+    expect humidities("vase") == []
+
+    set_disk_fault(:ok)
+    wait(2m)
+    expect enter(form_at("10:10:00", "42")).status() == 201
+    power_loss()
+    start([])
+    expect humidities("vase") == ["42.00"] and reasons() == []
+  })
+}
+
+test "a form isn't answered until a slow disk has its reading" {
+  with_server(() => {
+    set_disk_fault(:slow(2s))
+    expect enter(good_form).status() == 201
+    power_loss()
+    set_disk_fault(:ok)
+    start([])
+    expect humidities("vase") == ["48.50"]
+  })
+}
+
+test "whatever fails, a form that got 201 is kept, and none is filed twice or set aside" {
+  set_time_limit(120s)
+  with_server(() => {
+    replies = simulate(() => tasks.map_index(2, i => enter(form_at("10:00:00", "4{i}"))))
+    power_loss()
+    start([])
+
+    filed = humidities("vase")
+    for i, reply in replies {
+      copies = filed.count(humidity => humidity == "4{i}.00")
+      if reply.end is :status(status) { expect status == 201 or status >= 500 }
+      expect if reply.end is :status(201) { copies == 1 } else { copies <= 1 }
+    }
+
+    expect counts() == if filed.is_empty() { [] } else { ["{filed.size}"] }
+    expect reasons() == []
+  })
+}

@@ -29,6 +29,26 @@ fn enter(
   body: Body,
   unread: Later<ReadingForm>,
 ) -> Created<Receipt> {
+  // **Web pages.** Nothing is saved unless the request was found not to be a browser's.
+  claim before try_to_save(_) { is_from_web_page(request) returned false }
+
+  // **The form's own reading** is what's filed, once.
+  claim before file(filed) {
+    any reading_in(_) returned reading { reading == filed }
+  }
+
+  claim before reading_in(given) {
+    any Later<ReadingForm>.read(_) returned form { form == given }
+  }
+
+  claim try_to_save.calls.size <= 1
+
+  // **Saved before 201.** It only succeeds once the save has.
+  claim if succeeds { try_to_save returned _ }
+
+  // **A refusal changes nothing.** Once a save has been tried, any failure is the server's.
+  claim if fails e { e.status >= 500 or try_to_save never called }
+
   if is_from_web_page(request) { fail error.forbidden("a web page can't file a reading") }
 
   // The library would ignore both of these.
@@ -48,6 +68,21 @@ fn is_from_web_page(request: Request) -> Bool {
 }
 
 fn reading_in(form: ReadingForm) -> Reading {
+  // **As in a message.** These are the rules that a message's values are held to.
+  claim succeeds
+    == (Artwork.of(form.artwork) is not none
+      and readings.is_believable(form.humidity)
+      and syslog.is_timestamp(form.taken_at))
+
+  claim if succeeds {
+    result.artwork == form.artwork
+      and readings.rounds_to(form.humidity, result.humidity)
+      and syslog.stands_for(form.taken_at, result.taken_at)
+      and result.sensor == some("by hand")
+  }
+
+  claim if fails e { e.status == 400 }
+
   artwork = Artwork.of(form.artwork) else fail bad_field("artwork", "it isn't a clear identifier")
   humidity = readings.parse_humidity(form.humidity) catch _ {
     fail bad_field("humidity", "it must be a plain decimal from 0 to 100")
@@ -64,6 +99,9 @@ fn reading_in(form: ReadingForm) -> Reading {
 }
 
 fn file(reading: Reading) -> Receipt {
+  // It saves that reading and nothing else, so a form is never set aside.
+  claim before try_to_save(batch) { batch is [(_, :filed(saved))] and saved == reading }
+
   // Each form counts as a connection with one message, so one that's sent twice is filed twice.
   arrival = Arrival { at: Clock.now(), connection: Random.below(Int.max_value()), number: 1 }
   try_to_save([(arrival, :filed(reading))]) catch e {

@@ -172,7 +172,7 @@ spec fn are_digits(text: [u8]) -> Bool {
 }
 
 // Whether the text is a plain decimal from 0 to 100.
-spec fn is_believable(text: [u8]) -> Bool {
+pub spec fn is_believable(text: [u8]) -> Bool {
   number_in(text) is some(number) and 0 <= number.numerator <= 100 * number.denominator
 }
 

@@ -92,7 +92,9 @@ spec fn is_field(field: [u8]) -> Bool {
 }
 
 // A real time, in the form that section 6.2.3 gives.
-spec fn is_timestamp(field: [u8]) -> Bool { is_in_form(field) and time.is_valid_timestamp(field) }
+pub spec fn is_timestamp(field: [u8]) -> Bool {
+  is_in_form(field) and time.is_valid_timestamp(field)
+}
 
 spec fn is_in_form(field: [u8]) -> Bool {
   offset_start = field.size - if field.last() is some('Z') { 1 } else { 6 }

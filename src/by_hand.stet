@@ -2,7 +2,7 @@
 import error
 import format { Flat }
 import json { Json }
-import server/http { Anyone, Body, Created, Later, Request }
+import server/http { Anyone, Body, Later, Request, Response }
 import server/verbs { Verbs }
 import ./history { ShownReading }
 import ./inputs { bad_field }
@@ -28,7 +28,7 @@ fn enter(
   request: Request,
   body: Body,
   unread: Later<ReadingForm>,
-) -> Created<Receipt> {
+) -> Response {
   // **Web pages.** Nothing is saved unless the request was found not to be a browser's.
   claim before try_to_save(_) { is_from_web_page(request) returned false }
 
@@ -44,7 +44,7 @@ fn enter(
   claim try_to_save.calls.size <= 1
 
   // **Saved before 201.** It only succeeds once the save has.
-  claim if succeeds { try_to_save returned _ }
+  claim if succeeds { result.status == 201 and try_to_save returned _ }
 
   // **A refusal changes nothing.** Once a save has been tried, any failure is the server's.
   claim if fails e { e.status >= 500 or try_to_save never called }
@@ -55,12 +55,12 @@ fn enter(
   inputs.refuse_unknown(inputs.query_of(request), [], "a form's URL has no parameters")
   inputs.refuse_unknown(body.bytes.utf8_lossy(), field_names, "it isn't a field of this form")
 
-  Created(file(reading_in(unread.read())))
+  http.json_of(201, file(reading_in(unread.read())))
 }
 
-// A browser sends Origin with every POST, and a very old one at least Referer. The library's own
-// check isn't enough, since it lets in pages at local addresses, and any that has pointed its own
-// name at this server.
+// A browser sends Origin with every POST, and a very old one usually sends Referer. The library's
+// own check isn't enough, since it lets in pages at local addresses, and any that has pointed its
+// own name at this server.
 fn is_from_web_page(request: Request) -> Bool {
   request.header_bytes("origin") is not none
     or request.header_bytes("referer") is not none

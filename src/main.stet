@@ -22,6 +22,18 @@ claim never uses saved_state.Database.change except [state.try_to_save]
 claim never uses saved_state.Database.write
 claim never uses state.try_to_save except [collector.Sender.save, by_hand.file]
 
+// A route answers 201 only after a save has succeeded, and gives a 4xx only if it hasn't tried one.
+claim before http.route_answers(_, _, answer) inside http.run_route {
+  match answer {
+    :passed(reply) => if reply.status == 201 {
+      state.try_to_save returned _
+    } else {
+      state.try_to_save never called
+    }
+    :refused(e) => e.status >= 500 or state.try_to_save never called
+  }
+}
+
 data Options is cli.Cli {
   syslog: net.Address,  // where sensors connect
   http: net.Address,    // where conservators read the history and enter readings

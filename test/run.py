@@ -1,6 +1,6 @@
 #!/usr/bin/env python3
 # Checks the built server on real sockets and a real disk, with many sensors, the largest
-# messages and the longest report. The test runner sets PROGRAM and PORT.
+# messages and forms, and the longest report. The test runner sets PROGRAM and PORT.
 import datetime
 import json
 import os
@@ -9,6 +9,7 @@ import shutil
 import socket
 import subprocess
 import time
+import urllib.error
 import urllib.parse
 import urllib.request
 from concurrent.futures import ThreadPoolExecutor
@@ -193,15 +194,57 @@ def check_one_instant():
     assert len(seen) > 1, "nothing was filed while the reports ran"
 
 
+FORM = "artwork=vase&humidity=48.5&taken_at=2027-01-04T11:10:00Z"
+LARGEST_BODY = 2_000_000
+
+
+# Returns the status and the JSON.
+def enter(form, **headers):
+    url = f"http://127.0.0.1:{HTTP_PORT}/readings"
+    request = urllib.request.Request(url, form.encode(), headers)
+    try:
+        with opener.open(request) as reply:
+            return reply.status, json.load(reply)
+    except urllib.error.HTTPError as refusal:
+        return refusal.code, json.load(refusal)
+
+
+def enter_many():
+    with ThreadPoolExecutor(21) as pool:
+        sensor = pool.submit(send, report("vase", 50) * 1000, largest_piece=200)
+        assert [status for status, _ in pool.map(enter, [FORM] * 20)] == [201] * 20
+        sensor.result()
+
+
+def enter_extremes():
+    for form, field in [
+        ("a&" * (LARGEST_BODY // 2), "a"),
+        ("artwork&" * (LARGEST_BODY // 8), "artwork"),
+        (FORM.replace("vase", "v" * (LARGEST_BODY - len(FORM) + 4)), "artwork"),
+    ]:
+        status, refusal = enter(form)
+        assert (status, refusal["field"]) == (400, field), (status, field)
+
+    assert enter(FORM, origin=f"http://127.0.0.1:{HTTP_PORT}")[0] == 403
+    assert enter(FORM.replace("48.5", "48." + "5" * (LARGEST_BODY - len(FORM) + 1)))[0] == 201
+
+
+def check_entered():
+    assert sorted(humidities("vase")) == [48.5] * 20 + [48.56] + [50] * 1000
+
+
 server = start()
 try:
     send_many()
     send_extremes()
+    enter_many()
+    enter_extremes()
 
     server.kill()
     server.wait()
     server = start()
     check_history()
+    check_entered()
     check_first_bytes()
     check_logger()
     check_year()

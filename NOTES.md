@@ -33,9 +33,9 @@ The rest:
 - An artwork needn't be registered. Its identifier is 1 to 256 bytes of UTF-8, with no space at either end and no invisible character, such as a control character, a zero-width space or joiner, a soft hyphen or a byte order mark.
 - Asking for the history or a report of an unclear identifier is an error, unless an earlier version filed readings under it.
 - A parameter that a listing or the report doesn't have is reported ahead of any bad or missing one, and only the first is named. One with no name, as in `?=1`, gets 400 with no `field`.
-- A form gets 403 if it has an `Origin`, `Referer` or `Sec-Fetch-Site` header, whatever site that names, since a browser sent it (rule 8).
+- A form gets 403 if it has an `Origin`, `Referer` or `Sec-Fetch-Site` header, whatever site that names, since a browser sent it (rule 8). One from a browser so old that it sends none of them can't be told from curl's.
 - Only a form's first fault is named. A parameter in the URL comes first, then an unknown field, then one that's missing, repeated or badly encoded, and then a bad value.
-- A form's field is bad if it has a malformed percent escape or isn't UTF-8, as a listing's parameter is.
+- A form's field is bad if it has a malformed percent escape or isn't UTF-8, as a listing's parameter is. A body in JSON or multipart gets 400.
 - A form that's sent twice is filed twice, even with the same `Idempotency-Key`.
 - A form doesn't wait for a full or failing disk, as a message does. It gets its error, and the server doesn't try again.
 - A humidity is a plain decimal, with no exponent, plus sign or unit. It's rounded to two places, with a half going up, after its range is checked.

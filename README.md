@@ -1,6 +1,6 @@
 # Conservation chamber log collector
 
-A TCP syslog server that files the humidity readings from conservation chambers under the artworks that they concern. It reads RFC 5424 messages with RFC 6587 octet counting, keeps the history on disk, and shows it over HTTP.
+A TCP syslog server that files the humidity readings from conservation chambers under the artworks that they concern. It reads RFC 5424 messages with RFC 6587 octet counting, keeps the history on disk, and shows it over HTTP, where a reading can also be entered by hand.
 
     stet build
     tmp/main --syslog 127.0.0.1:6601 --http 127.0.0.1:8080 --data data
@@ -24,6 +24,30 @@ A message that's malformed, is over 64 KiB, or lacks a clear artwork, a humidity
 If a connection's first message begins with `/`, it's set aside and the connection is closed, so any readings after it are lost. That's how a web request begins if its method is made of digits, and it keeps a web page from filing readings through a visitor's browser.
 
 src/reasons.stet lists the reasons, and NOTES.md has the finer rules.
+
+## Entering a reading by hand
+While a sensor is dead, you can read the chamber with a handheld hygrometer, and send that as a URL-encoded form:
+
+    curl http://127.0.0.1:8080/readings -d artwork=1924.7 -d humidity=48.5 -d taken_at=2027-01-04T11:10:00Z
+
+**A reading can't be taken back,** so check it before you send it. A mistyped artwork starts a new history, and a form that's sent twice is filed twice.
+
+| Field | Meaning |
+|-|-|
+| `artwork` | A clear identifier, as in a message, but a backslash is just a backslash. It may be a new artwork. |
+| `humidity` | A plain decimal from 0 to 100, which is rounded to two places. |
+| `taken_at` | A timestamp as in a message, with `Z` or an offset. |
+
+All three are needed. If a value has `+`, `&` or `%` in it, as an offset may, use `--data-urlencode` in place of `-d`. Once the reading is on disk, the answer is 201:
+
+    {"artwork": "1924.7", "taken_at": "2027-01-04T11:10:00.000Z", "humidity": 48.50,
+     "sensor": "by hand", "received_at": "2027-01-06T09:00:12.345678Z"}
+
+It's then listed, counted and used in reports like any other, and all the readings taken by hand count as one sensor's.
+
+- A missing, empty, bad, repeated or unknown field gets 400, and is named in `field`. So does any parameter in the URL. Nothing is filed or set aside.
+- A form that a browser sends gets 403, so that a web page can't file readings.
+- If the reading can't be saved, the answer is 500 or above. A failing disk may have kept it even so, and so may a server that never answered. Look in `/readings` before you send it again.
 
 ## Seeing the history
 Open these in a browser, or fetch them. Each gives JSON.
@@ -80,16 +104,18 @@ Say that a sensor sent 50 at 10:00, 55 at 10:10, 58 at 10:20, 44 at 10:30, 45 at
 A year of readings by the minute takes about half a second, or two seconds while sensors send as fast as the server can file. Like any request, a report is stopped with an error after 30 seconds, or if it needs over 256 MiB. That takes tens of millions of readings in the period, or millions within a few days.
 
 ## What's proved
-The proofs cover the way from a connection's bytes to the stored history, and from there to a report's verdict. They take Stet's own libraries on trust, such as the store, the listener and the calendar.
+The proofs cover the way from a connection's bytes or a form's fields to the stored history, and from there to a report's verdict. They take Stet's own libraries on trust, such as the store, the listener and the calendar.
 
 - **Split or packed** (src/streams.stet, src/collector.stet). However a connection's bytes are cut into reads, its messages come out the same, in order, with none skipped or repeated. Each is saved before the server waits for the next. This assumes that the listener hands over a connection that hasn't been read from.
 - **Later messages.** A bad or overlong message doesn't hide the ones after it, unless it's the first and begins with `/`. Nor do line endings between them. A byte inside a message's count is never passed over as one. No input can crash or hang the parsers. The server only gives up a connection after a bad length, a first message that begins with `/`, a failed read or a failed save.
-- **Web pages** (src/collector.stet). Nothing is filed from a connection whose first space is followed by `/`, as a web request's is, whatever its method, headers and body. This too assumes a connection that hasn't been read from.
+- **Web pages** (src/collector.stet). Nothing is filed from a syslog connection whose first space is followed by `/`, as a web request's is, whatever its method, headers and body. This too assumes a connection that hasn't been read from.
 - **From bytes to a reading** (src/outcomes.stet). Take a message of up to 64 KiB that follows RFC 5424 and escapes every `"`, `\` and `]` in its values. It may also end with one LF or CR LF after its structured data. It's filed if, and only if, it has a timestamp and one `chamber@32473` element with one clear artwork and one believable humidity. The reading has exactly that artwork and that time, whatever else the message holds. Which identifiers are clear is proved for ASCII, and only tested for other characters.
 - **Nothing is made up.** For any other message, less is proved: if it's filed, its artwork, humidity and timestamp are the ones in its text, leaving backslashes aside. So for a message with a lone backslash, as in `C:\new`, it's only tested that the backslash is kept and that its other escapes still work.
 - **The humidity** (src/readings.stet). It's believable if, and only if, it's a plain decimal from 0 to 100. It's filed to the nearest hundredth, with a half going up.
 - **Reasons.** A message that isn't filed is set aside as it came, or its first 1 KiB if it was too long. If it could be parsed, its reason is a fault that it really has. It's only tested that a malformed message is refused, and with the right reason.
-- **Filed or set aside** (src/state.stet). Each saved message is either filed, under its artwork and timestamp, or set aside, and nothing else is stored. Trying a save again adds nothing, but a message that a sensor sends twice is filed twice. This assumes that no two connections draw the same random 63-bit id.
+- **A form's reading** (src/by_hand.stet). Its three values are accepted if, and only if, they'd be good in a message. What's saved is then one reading, with that artwork, that time, the rounded humidity and the sensor `by hand`. A form is never set aside.
+- **A form's answer** (src/by_hand.stet, src/main.stet). It gets 201 only after the store has said that the reading is saved. It gets 400 only if no save was tried, so such a form changes nothing. If the save fails, the answer is 500 or above.
+- **Filed or set aside** (src/state.stet). Each saved message is either filed, under its artwork and timestamp, or set aside, and nothing else is stored but forms' readings. Trying a save again adds nothing, but a message that a sensor sends twice is filed twice. This assumes that no two connections or forms draw the same random 63-bit id.
 - **Never changed.** No save changes or removes a reading or a set-aside message. That's also checked as the server runs.
 - **Counts.** An artwork's `reading_count` is the number of its readings, in any store that only this program has written.
 - **The right history** (src/history.stet). A history shows only readings that were filed under the artwork that was asked for, as they were filed.
@@ -100,7 +126,8 @@ The proofs cover the way from a connection's bytes to the stored history, and fr
 - **Keeping the data.** That a failed save is tried again, and what survives a crash, a power failure, a full disk or a shutdown. These are simulated.
 - **Seeing all of it.** That the listings leave nothing out, their order, periods and pages, the way from a URL to the JSON, and refusing an unknown parameter.
 - **The rest of a report.** Its `mean`, `largest_swing`, spells and gaps, and that order and repeats don't change them. src/report.tests compares whole reports with a slow model. Reading its parameters, writing its JSON and its describing one instant are only tested too.
-- **A reading's details.** Its `sensor` and `received_at`.
+- **The rest of a form.** That one which got 201 survives a power failure, which is simulated. Also decoding its fields, refusing a missing, repeated or unknown one and naming it, telling that a browser sent it, and the answer's JSON.
+- **A reading's details.** Its `received_at`, and a message's `sensor`.
 - **Connections.** Sensors that send at once, the timeouts, what's kept of a message that was cut off, that a line ending doesn't count as the start of one, and that the listener hands over first bytes that look like HTTP, TLS or STUN.
 
-src/main.tests also sends generated streams, cut at generated places, through the whole server, and test/run.py runs the built server with 50 sensors, the largest messages and reports on a year of readings while more are filed.
+src/main.tests also sends generated streams, cut at generated places, through the whole server, and test/run.py runs the built server with 50 sensors, the largest messages and forms, and reports on a year of readings while more are filed.

@@ -29,3 +29,36 @@ I saw each of these. They're deliberate or the spec is silent, so none counts as
 7. **A malformed value in an unrelated element sets a good reading aside.**
 8. **A first message that looks like HTTP or STUN closes the connection,** with nothing set aside, and the readings after it are lost. I found no valid syslog message that does.
 9. **A misspelled filter is ignored.** `to=…` in place of `before=…` gives the whole history.
+
+## 2027-01-06: second review, with reports and forms
+
+### What I tried
+All on the built server. Apart from what's listed below, it behaved as README.md and NOTES.md say.
+- **Answers.** About 3,000 random reports and listings matched a model that I wrote, with ties, repeats, readings by hand, and times a microsecond from a day's edge or near the years 1 and 9999. So did 50,000 messages full of quotes, brackets and lone backslashes, cut at random.
+- **Forms.** Odd identifiers, numbers, times, encodings and headers, bodies that were chunked or cut short, and 20 of the largest at once.
+- **Failures.** Twelve kills and shutdowns while forms and messages poured in lost no form that got 201, and filed none twice. Nor was anything lost when writes failed for over five minutes with a sensor connected. Forms got 507 while writes failed, and 503 once the data folder was removed or replaced.
+- **Sizes.** A report on 6 million readings took 2 s, and 40 reports at once on a year by the minute took 10 s. I also tried 500,000 sensors, and a clock that's stuck.
+
+### Bugs
+I found one, which is minor, since no ordinary client would send it.
+
+1. **A multipart body can be filed, even with an unknown field.**
+   - Input: `POST /readings` with `Content-Type: multipart/form-data; boundary=b`. The body is `artwork=` and CR LF, and then an ordinary multipart form with `artwork` `mp`, `humidity` `48.5`, `taken_at` `2027-01-04T10:00:00Z` and `sensor` `a`.
+   - Right answer: 400, with nothing filed. NOTES.md says so of a multipart body, and README.md of an unknown field. Without its first line, that body does get 400.
+   - What it did: answered 201, and filed 48.50 under `mp`.
+
+### For the owner to decide
+I saw each of these. They're deliberate, or the spec is silent, or they're the library's way, so none counts as a bug.
+1. **Two probes behind one host name are one sensor, which can hide a damp chamber.** A sensor is just its message's host name, and neither README.md nor NOTES.md said so. Every ten minutes `case-4 probe1` sent 70, and `case-4 probe2` sent 50 a second later. The hour's report had only 6 seconds out of range, and the one from 10:01 to 10:10 said `in_range`.
+2. **A slip in a form spoils a report for good.** I entered 84.5, and then 48.5 for the same time. Both hold, so that half hour is `out_of_range`, with a mean of 66.50.
+3. **README.md's curl line can file a reading under another artwork.** `-d artwork=A+B` got 201 for `A B`. README.md warns of it, but the line that people will copy still has `-d`.
+4. **When the connections are used up, more sensors' readings are lost, even with a good disk.** With a hard limit of 1,024 open files, 576 of 1,000 sensors that stayed connected were served. Ten later readings were lost too. Nothing was set aside, and only the log shows it.
+5. **A bad `cursor` gets the first page again, with 200.** That's so for one that's cut short, `null`, `2` or another artwork's. A script that mangles it would count readings twice, or never end.
+6. **Damage to the journal after a kill loses readings, and only the log hints at it.** I killed the server after 200 forms got 201, and cut `state.1` in half. It started with 81 readings. After a clean stop, the same damage is refused with exit code 4.
+
+### What's called proved
+In a copy, I made four slips at once, and all 131 claims were still proved. README.md now gives each as a gap.
+- Every form is refused, since `taken_at` counts as unknown.
+- Every form has the same id, and `received_at` is its `taken_at`. A second form for that artwork and time would get 201 and add nothing.
+- A message's sensor is dropped, which would change verdicts.
+- A save changes a copy of the state, so nothing reaches the store. The compiler did warn of this one.

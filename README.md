@@ -104,30 +104,44 @@ Say that a sensor sent 50 at 10:00, 55 at 10:10, 58 at 10:20, 44 at 10:30, 45 at
 A year of readings by the minute takes about half a second, or two seconds while sensors send as fast as the server can file. Like any request, a report is stopped with an error after 30 seconds, or if it needs over 256 MiB. That takes tens of millions of readings in the period, or millions within a few days.
 
 ## What's proved
-The proofs cover the way from a connection's bytes or a form's fields to the stored history, and from there to a report's verdict. They take Stet's own libraries on trust, such as the store, the listener and the calendar.
+The proofs cover most of the way from a connection's bytes or a form's fields to the stored history, and from there to a report's verdict. The next section has the rest. They take three things on trust:
 
-- **Split or packed** (src/streams.stet, src/collector.stet). However a connection's bytes are cut into reads, its messages come out the same, in order, with none skipped or repeated. Each is saved before the server waits for the next. This assumes that the listener hands over a connection that hasn't been read from.
-- **Later messages.** A bad or overlong message doesn't hide the ones after it, unless it's the first and begins with `/`. Nor do line endings between them. A byte inside a message's count is never passed over as one. No input can crash or hang the parsers. The server only gives up a connection after a bad length, a first message that begins with `/`, a failed read or a failed save.
-- **Web pages** (src/collector.stet). Nothing is filed from a syslog connection whose first space is followed by `/`, as a web request's is, whatever its method, headers and body. This too assumes a connection that hasn't been read from.
-- **From bytes to a reading** (src/outcomes.stet). Take a message of up to 64 KiB that follows RFC 5424 and escapes every `"`, `\` and `]` in its values. It may also end with one LF or CR LF after its structured data. It's filed if, and only if, it has a timestamp and one `chamber@32473` element with one clear artwork and one believable humidity. The reading has exactly that artwork and that time, whatever else the message holds. Which identifiers are clear is proved for ASCII, and only tested for other characters.
-- **Nothing is made up.** For any other message, less is proved: if it's filed, its artwork, humidity and timestamp are the ones in its text, leaving backslashes aside. So for a message with a lone backslash, as in `C:\new`, it's only tested that the backslash is kept and that its other escapes still work.
-- **The humidity** (src/readings.stet). It's believable if, and only if, it's a plain decimal from 0 to 100. It's filed to the nearest hundredth, with a half going up.
-- **Reasons.** A message that isn't filed is set aside as it came, or its first 1 KiB if it was too long. If it could be parsed, its reason is a fault that it really has. It's only tested that a malformed message is refused, and with the right reason.
-- **A form's reading** (src/by_hand.stet). Its three values are accepted if, and only if, they'd be good in a message. What's saved is then one reading, with that artwork, that time, the rounded humidity and the sensor `by hand`. A form is never set aside.
-- **A form's answer** (src/by_hand.stet, src/main.stet). It gets 201 only after the store has said that the reading is saved. It gets 400 only if no save was tried, so such a form changes nothing. If the save fails, the answer is 500 or above.
-- **Filed or set aside** (src/state.stet). Each saved message is either filed, under its artwork and timestamp, or set aside, and nothing else is stored but forms' readings. Trying a save again adds nothing, but a message that a sensor sends twice is filed twice. This assumes that no two connections or forms draw the same random 63-bit id.
+- Stet's own libraries work, such as the store, the listener and the calendar. That includes the listener handing over a connection that hasn't been read from, and the store finding just the readings between two timestamps.
+- Each connection and each form gets an id of its own, which is a random 63-bit number.
+- Only this program has written to the data folder.
+
+Messages (src/collector.stet, src/streams.stet, src/outcomes.stet, src/readings.stet):
+- **Split or packed.** However a connection's bytes are cut into reads, its messages come out the same, in order, with none skipped or repeated. Each is saved before the server waits for the next.
+- **Later messages.** A bad or overlong message doesn't hide the ones after it, unless it's the first and begins with `/`. Line endings between messages change nothing, and those inside a message's count stay part of it. No input can crash or hang the parsers.
+- **Staying connected.** The server only closes a connection after a bad length, a first message that begins with `/`, a failed save or a failed read, such as a timeout. But a server that has no room turns new connections away, and their messages are lost.
+- **Web pages.** Nothing is filed from a syslog connection whose first space is followed by `/`. That covers a browser's request, whatever its method, headers and body.
+- **From bytes to a reading.** Take a message of up to 64 KiB that follows RFC 5424 and escapes every `"`, `\` and `]` in its values. It may end with one LF or CR LF. It's filed if, and only if, it has a timestamp and one `chamber@32473` element with one clear artwork and one believable humidity. The reading has exactly that artwork and that time, whatever else the message holds.
+- **Nothing is made up.** If any other message is filed, its artwork, humidity and timestamp are the ones in its text, leaving backslashes aside.
+- **The humidity.** It's believable if, and only if, it's a plain decimal from 0 to 100. It's filed to the nearest hundredth, with a half going up.
+- **Reasons.** A message that isn't filed is set aside as it came, or its first 1 KiB if it was too long. If it could be parsed, its reason is a fault that it really has.
+
+Forms (src/by_hand.stet, src/main.stet):
+- **The reading.** Once a form's three values have been read, they pass if, and only if, they'd be good in a message. All that a form can save is one reading, with that artwork, that time, the rounded humidity and the sensor `by hand`. A form is never set aside.
+- **The answer.** A form gets 201 only after its save has succeeded, and 500 or above if that fails. It gets 400 only if no save was tried, so such a form changes nothing.
+
+The history (src/state.stet, src/history.stet):
+- **Filed or set aside.** Each saved message is either filed, under its artwork and timestamp, or set aside. Nothing else is stored but forms' readings. Trying a save again adds nothing, but a message that a sensor sends twice is filed twice.
 - **Never changed.** No save changes or removes a reading or a set-aside message. That's also checked as the server runs.
-- **Counts.** An artwork's `reading_count` is the number of its readings, in any store that only this program has written.
-- **The right history** (src/history.stet). A history shows only readings that were filed under the artwork that was asked for, as they were filed.
-- **Counted once** (src/report.stet). A report's three times add up to the length of its period.
-- **The verdict** (src/report.stet, src/timeline.stet). A report says `in_range` only if one of that artwork's readings holds at every moment, and none that holds is outside the range. The verdict, and the three times, `lowest` and `highest` of the period and of each day, are exactly those that the stored readings give. So neither the order of arrival nor a repeated message changes them. This assumes that the store finds just the readings between two timestamps when it's asked to, which is only tested.
+- **Counts.** An artwork's `reading_count` is the number of its readings.
+- **The right history.** A history shows only readings that were filed under the artwork that was asked for, as they were filed.
+
+Reports (src/report.stet, src/timeline.stet):
+- **Counted once.** A report's three times add up to the length of its period.
+- **The verdict.** A report says `in_range` only if one of that artwork's readings holds at every moment, and none that holds is outside the range.
+- **The figures.** The verdict is exactly the one that the stored readings give. So are the three times, `lowest` and `highest`, for the period and for each day. Neither the order of arrival nor a repeated message changes them.
 
 ## What's only tested
-- **Keeping the data.** That a failed save is tried again, and what survives a crash, a power failure, a full disk or a shutdown. These are simulated.
-- **Seeing all of it.** That the listings leave nothing out, their order, periods and pages, the way from a URL to the JSON, and refusing an unknown parameter.
-- **The rest of a report.** Its `mean`, `largest_swing`, spells and gaps, and that order and repeats don't change them. src/report.tests compares whole reports with a slow model. Reading its parameters, writing its JSON and its describing one instant are only tested too.
-- **The rest of a form.** That one which got 201 survives a power failure, which is simulated. Also decoding its fields, refusing a missing, repeated or unknown one and naming it, telling that a browser sent it, and the answer's JSON.
-- **A reading's details.** Its `received_at`, and a message's `sensor`.
+- **Keeping the data.** That a save which succeeds has reached the store, and outlasts a crash or a power failure, as a form that got 201 must. Also that a message's failed save is tried again, and what survives a full disk or a shutdown. The failures are simulated.
+- **Which sensor.** That a message's `sensor` is its host name. A report's verdict depends on this, since a reading stops holding at the same sensor's next one. So give each probe its own host name.
+- **Odd text.** Which identifiers are clear, if they aren't ASCII. That a lone backslash, as in `C:\new`, is kept, and that the other escapes in its message still work. That a malformed message is refused, and with the right reason.
+- **The rest of a form.** That a good form gets 201, and is filed again if it's sent again. Also decoding its fields, refusing a missing, repeated or unknown one and naming it, refusing one that a browser sent, and the answer's JSON.
+- **The listings.** That they leave nothing out. Also their order, periods and pages, `received_at`, the way from a URL to the JSON, and refusing an unknown parameter.
+- **The rest of a report.** Its `mean`, `largest_swing`, spells and gaps, and that order and repeats don't change them. Also reading its parameters, writing its JSON, and that it describes one instant. src/report.tests compares whole reports with a slow model.
 - **Connections.** Sensors that send at once, the timeouts, what's kept of a message that was cut off, that a line ending doesn't count as the start of one, and that the listener hands over first bytes that look like HTTP, TLS or STUN.
 
 src/main.tests also sends generated streams, cut at generated places, through the whole server, and test/run.py runs the built server with 50 sensors, the largest messages and forms, and reports on a year of readings while more are filed.

@@ -62,3 +62,31 @@ In a copy, I made four slips at once, and all 131 claims were still proved. READ
 - Every form has the same id, and `received_at` is its `taken_at`. A second form for that artwork and time would get 201 and add nothing.
 - A message's sensor is dropped, which would change verdicts.
 - A save changes a copy of the state, so nothing reaches the store. The compiler did warn of this one.
+
+## 2027-01-06: third review, of what the second left out
+
+### What I tried
+All on the built server. Apart from what's listed below, it behaved as README.md and NOTES.md say. The second review's bug is still open.
+- **The disk.** Reads that fail, syncs that fail or take 12 s, and a table's file with one bit changed, cut short or missing. Damage never gave a wrong report: it got 500, or exit code 4 at the start.
+- **Crowds.** Up to 10,000 sensors at once, backlogs from 5 to 5,000 of them, single messages during 60 long reports, 500,000 artworks, and a server that was paused for 40 s.
+- **Pages.** Cursors with the longest identifiers, across a restart, with a changed period and while more readings were filed. Also 1,200 of the largest set-aside messages.
+- **The rest.** Data that an early version (7fdd117) wrote before it was killed, README.md's `logger` line with escapes, empty and repeated parameters, times at the ends of the calendar, host names, and shutdowns while sensors send.
+
+### Bugs
+I found two. Both lose good readings with nothing set aside, and only the log shows it.
+
+1. **While the disk fails to read, sensors are cut off and their readings are lost.**
+   - Input: file 20,000 readings for each of 50 artworks, and restart. Connect 50 sensors, one for each artwork, and have each send 20 new readings over four seconds. For just those seconds, make reads fail, with `strace -f -p PID -e inject=preadv2:error=EIO`. Emptying `store/*.table` in the data folder, and then writing their bytes back, does the same.
+   - Right answer: all 1,000 are filed. NOTES.md says that while the disk is failing, messages and their connections wait, and the messages are saved once it works again. When writes failed in place of reads, all 1,000 were.
+   - What it did: in three runs, it closed 9, 6 and 6 of the connections, each with `Panic … "the task gave up", with code damaged_row`. The message that was being saved was lost, with those that followed it on that connection. My sensors didn't reconnect, and 883, 932 and 920 readings were filed. One changed bit in a table's file also cut a sensor off with that panic.
+2. **With a good disk, many backlogs at once cause a panic that loses some of them.**
+   - Input: with no data, connect 1,500 sensors, each with its own artwork, and wait until a first reading from each is filed. Then have them all send a day of readings by the minute (1,440 each), as after a network outage.
+   - Right answer: all are filed, however long that takes. Each message is good, each connection was already being served, and nothing was failing or stopping.
+   - What it did: logged many a `couldn't save a batch …`, and `Panic … "the task gave up", with code server.rows_unread`. One sensor's connection was reset, and 1,396 of its 1,440 readings were lost. All six runs with 1,500 to 3,000 sensors lost readings, from 1,368 to 5,584 of them. A run with 1,000 lost none, so the number will depend on the machine.
+
+### For the owner to decide
+I saw each of these. They're the library's way, so none counts as a bug.
+1. **A busy server turns sensors away even when it has room for them.** 5,000 sensors each connected, sent 100 readings and closed. In three runs, only 1,209 to 2,029 of them were filed, though 10,000 with one reading each all were. No sender saw an error, nothing was set aside, and the log had one line, `the server is overloaded`. README.md and NOTES.md only warn of a server with no room.
+2. **A clean restart loses readings from sensors that stay connected.** A sensor that sent 100 a second lost the 50 that it sent in the half second after SIGTERM. It saw no error until the server had exited, with code 0. A quiet sensor lost its first reading after the restart, and only saw an error at its second. NOTES.md only says that a shutdown loses what it can't save in about 7 seconds.
+3. **Under a full host name, a form is filed but the history can't be read.** With `Host: collector.museum.org`, `POST /readings` got 201 and `GET /artworks` got 421. The error says to set `HOSTS`, which README.md doesn't mention.
+4. **SIGHUP ends the server at once,** with no clean shutdown. Closing the terminal that it was started in would send that.

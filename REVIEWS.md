@@ -70,6 +70,8 @@ All on the built server. Apart from what's listed below, it behaved as README.md
 - **The disk.** Reads that fail, syncs that fail or take 12 s, and a table's file with one bit changed, cut short or missing. Damage never gave a wrong report: it got 500, or exit code 4 at the start.
 - **Crowds.** Up to 10,000 sensors at once, backlogs from 5 to 5,000 of them, single messages during 60 long reports, 500,000 artworks, and a server that was paused for 40 s.
 - **Pages.** Cursors with the longest identifiers, across a restart, with a changed period and while more readings were filed. Also 1,200 of the largest set-aside messages.
+- **Long connections.** Four million readings on one, after 500,000 one-byte messages, the largest messages made of tiny elements or digits, and messages inside messages. Also five real minutes of silence inside a message and between messages, and 600 connections that never spoke.
+- **Forms.** Identifiers that look like numbers or JSON, other methods, and a good form after 5,000 bad ones. In the conditions of each bug below, forms got 201, 500 or 503, and the count grew by just the number that got 201.
 - **The rest.** Data that an early version (7fdd117) wrote before it was killed, README.md's `logger` line with escapes, empty and repeated parameters, times at the ends of the calendar, host names, and shutdowns while sensors send.
 
 ### Bugs
@@ -82,7 +84,7 @@ I found two. Both lose good readings with nothing set aside, and only the log sh
 2. **With a good disk, many backlogs at once cause a panic that loses some of them.**
    - Input: with no data, connect 1,500 sensors, each with its own artwork, and wait until a first reading from each is filed. Then have them all send a day of readings by the minute (1,440 each), as after a network outage.
    - Right answer: all are filed, however long that takes. Each message is good, each connection was already being served, and nothing was failing or stopping.
-   - What it did: logged many a `couldn't save a batch …`, and `Panic … "the task gave up", with code server.rows_unread`. One sensor's connection was reset, and 1,396 of its 1,440 readings were lost. All six runs with 1,500 to 3,000 sensors lost readings, from 1,368 to 5,584 of them. A run with 1,000 lost none, so the number will depend on the machine.
+   - What it did: logged many a `couldn't save a batch …`, and `Panic … "the task gave up", with code server.rows_unread`. One sensor's connection was reset, and 1,396 of its 1,440 readings were lost. All six runs with 1,500 to 3,000 sensors lost readings, from 1,368 to 5,584 of them. A run with 1,000 lost none. The number depends on the machine: on a second one, 1,500 sensors lost none, 3,000 lost 700 readings, and 5,000 lost 8,393.
 
 ### For the owner to decide
 I saw each of these. They're the library's way, so none counts as a bug.

@@ -1,53 +1,25 @@
 #!/usr/bin/env python3
 # Checks the built server on real sockets and a real disk, with many sensors, the largest
-# messages and forms, and the longest report. The test runner sets PROGRAM and PORT.
-import datetime
+# messages and forms, and the longest report.
 import json
-import os
 import random
 import shutil
 import socket
 import subprocess
 import time
 import urllib.error
-import urllib.parse
 import urllib.request
 from concurrent.futures import ThreadPoolExecutor
 
-SYSLOG_PORT = int(os.environ["PORT"])
-HTTP_PORT = SYSLOG_PORT + 1
+from harness import HTTP_PORT, SYSLOG_PORT, framed, listing, opener, reading, start
+
 SENSORS = 50
 READINGS_EACH = 1000
-
-opener = urllib.request.build_opener(urllib.request.ProxyHandler({}))
-
-
-def start():
-    addresses = ["--syslog", f"127.0.0.1:{SYSLOG_PORT}", "--http", f"127.0.0.1:{HTTP_PORT}"]
-    server = subprocess.Popen([os.environ["PROGRAM"], *addresses], stdout=subprocess.PIPE)
-    for _ in range(2):  # Each port has a line.
-        assert server.stdout.readline(), "the server didn't start"
-    return server
-
-
-def listing(path, name, **query):
-    items, cursor = [], ""
-    while cursor is not None:
-        parameters = urllib.parse.urlencode({**query, "limit": 1000, "cursor": cursor})
-        with opener.open(f"http://127.0.0.1:{HTTP_PORT}{path}?{parameters}") as reply:
-            page = json.load(reply)
-        items += page[name]
-        cursor = page.get("next")
-    return items
 
 
 def humidities(artwork):
     readings = listing("/readings", "readings", artwork=artwork)
     return [reading["humidity"] for reading in reversed(readings)]
-
-
-def framed(message):
-    return b"%d %s" % (len(message), message)
 
 
 def report(artwork, humidity, microsecond=0, size=0):
@@ -143,14 +115,7 @@ def check_logger():
         time.sleep(0.05)
 
 
-YEAR_START = datetime.datetime(2028, 1, 1)
 YEAR_MINUTES = 366 * 24 * 60
-
-
-def reading(artwork, sensor, humidity, **offset):
-    taken_at = (YEAR_START + datetime.timedelta(**offset)).isoformat()
-    element = f'[chamber@32473 artwork="{artwork}" humidity="{humidity}"]'
-    return framed(f"<134>1 {taken_at}Z {sensor} hygro - - {element}".encode())
 
 
 def year_report(artwork, hold):

@@ -4,6 +4,7 @@ import functools
 import os
 import resource
 import select
+import shutil
 import socket
 import sys
 import time
@@ -41,6 +42,9 @@ class Crowd:
     def __exit__(self, *_):
         self.server.kill()
         self.server.wait()
+        shutil.rmtree("data")
+        for connection in self.sockets.values():
+            connection.close()
 
     def connect(self, sensor):
         self.sockets[sensor] = socket.create_connection(("127.0.0.1", SYSLOG_PORT), timeout=600)

@@ -26,7 +26,7 @@ The owner has settled these:
 - Identifiers are compared exactly, so `Vase` and `vase` are two artworks, and so are the two encodings of `café`.
 - A sensor's clock is believed, even if it's far in the past or the future, and a message that's sent twice is filed twice.
 - A malformed value in any element sets its message aside.
-- While the disk is full or failing, only as many connections wait as there's room for. New ones are then turned away, and their messages are lost.
+- A server with no room turns new connections away, and their messages are lost. So while the disk is full or failing, only as many wait as there's room for. One that's only busy keeps them waiting.
 
 The rest:
 - A message has one `chamber@32473` element, with `artwork` and `humidity` once each. A repeat is set aside even if it agrees. Other elements, other parameters and the free text are ignored.

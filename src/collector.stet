@@ -15,6 +15,8 @@ pub const options: listener.Options = listener.Options {
   idle_timeout: 48h,
   read_timeout: 5m,
   shutdown_timeout: 8s,
+  // By default, a busy listener turns away those that have waited, and a sensor would never know.
+  accept_queue_timeout: forever,
   files_per_connection: 0,
   memory_per_connection: 512 << 10,
   // Without this, the listener drops first bytes that look like HTTP, TLS or STUN, depending on how

@@ -46,6 +46,11 @@ class Crowd:
         for connection in self.sockets.values():
             connection.close()
 
+    def restart(self):
+        self.server.terminate()
+        assert self.server.wait(30) == 0, "the server didn't stop cleanly"
+        self.server = start()
+
     def connect(self, sensor):
         self.sockets[sensor] = socket.create_connection(("127.0.0.1", SYSLOG_PORT), timeout=600)
 

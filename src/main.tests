@@ -1,7 +1,8 @@
 // These tests run the real main on a simulated network, disk and clock.
+import sim
 import server/scenarios {
-  anonymous, checkpoint, close, connect_to, kill, power_loss, send_sigterm, set_disk_fault, start,
-  wait, write_bytes,
+  anonymous, checkpoint, close, connect_to, kill, main_host, power_loss, send_sigterm,
+  set_disk_fault, start, wait, write_bytes,
 }
 import ./samples { Piece, framed, joined, report, unframed }
 
@@ -1078,4 +1079,86 @@ test "whatever fails, a form that got 201 is kept, and none is filed twice or se
     expect counts() == if filed.is_empty() { [] } else { ["{filed.size}"] }
     expect reasons() == []
   })
+}
+
+// ## A history that can't be read
+
+const chambers = ["icon", "urn", "vase"]
+const junk_count = 16
+
+// Each artwork gets a reading of 0, and enough junk follows to move those from memory to a file.
+// After a restart, a save has to read that file.
+fn store_a_history() {
+  stream = chambers.map(artwork => report(artwork, "0")).join("")
+    + List.filled_by(200, i => report("a{i}".pad_end(200, 'a'), "0")).join("")
+    + framed("j".repeat(65_536)).repeat(junk_count)
+  expect connect_and_send("earlier", stream, :whole)
+  send_sigterm()
+  start([])
+}
+
+type DiskState = good | full | failing | slow | hung | emptied | cut_short | garbled
+
+// Runs `during` with the disk in that state, and then mends it.
+fn with_disk(state: DiskState, during: fn()) {
+  files = main_host().edit_disk(disk => disk.files.entry_list())
+  tables = files.filter(file => file.key.ends_with(".table"))
+  match state {
+    :good => {}
+    :full => set_disk_fault(:full, optional: true)
+    :failing => set_disk_fault(:error, optional: true)
+    :slow => set_disk_fault(:slow(4s), optional: true)
+    :hung => set_disk_fault(:stalled(tables[0].key), optional: true)
+    :emptied => for file in tables { overwrite(file.key, []) }
+    :cut_short => for file in tables { overwrite(file.key, file.value[..10]) }
+    :garbled => for file in tables { overwrite(file.key, file.value.map(byte => byte ^ 1)) }
+  }
+
+  during()
+  set_disk_fault(:ok)
+  for file in tables { overwrite(file.key, file.value) }
+}
+
+// The store may have merged the file into another, and removed it.
+fn overwrite(path: Str, contents: [u8]) {
+  main_host().edit_disk(disk => if disk.files.has(path) { disk.files[path] = contents })
+}
+
+// While the disk is in that state, that many of the sensors send, and then that many seconds pass.
+data Spell { disk: DiskState, sensor_count: SensorCount, seconds: u8 }
+type SensorCount = Int where 0 <= it <= 3
+type Spells = List<Spell> where it.size <= 4
+
+fn send_through(spells: [Spell]) {
+  sim.allow_panics(1000)  // That's how the store reports a failed read.
+  with_server(() => {
+    store_a_history()
+    var sent: List<List<Text>> = chambers.map(_ => ["0.00"])
+    for artwork in chambers { connect(artwork) }
+    for number, spell in spells {
+      with_disk(spell.disk, () => {
+        for i, artwork in chambers[..spell.sensor_count] {
+          expect send(artwork, report(artwork, "{number + 1}", second: number + 1))
+          sent[i].push("{number + 1}.00")
+        }
+
+        wait(1s * Int(spell.seconds))
+      })
+    }
+
+    wait(2m)
+    for i, artwork in chambers { expect send(artwork, "") and humidities(artwork) == sent[i] }
+    expect reasons().size == junk_count
+  })
+}
+
+test "sensors outlast each way that the disk can fail, and each reading is filed once" {
+  send_through([Spell { disk: each(DiskState.all), sensor_count: 3, seconds: each(4, 60) }])
+}
+
+test "whatever the disk does for a while, no sensor is cut off and no reading is lost" (
+  spells: Spells,
+) {
+  set_time_limit(120s)
+  send_through(spells)
 }

@@ -17,6 +17,7 @@ None.
 11. Neither the order in which readings arrived nor a message that was sent twice changes a report.
 12. A reading that got 201 is in the history, even if the power fails straight afterwards.
 13. A form that gets 400 changes nothing.
+14. While the server runs and has room for a sensor's connection, every good message on it is filed exactly once, however busy the server is, and even if the disk fails for a while.
 
 ## Other rules
 The owner has settled these:
@@ -49,4 +50,4 @@ The rest:
 - A set-aside message is kept whole, with any line ending that its count takes in, or its first 1 KiB if it was too long. It's shown with U+FFFD for bytes that aren't UTF-8.
 - A connection is closed after 48 hours of silence, or 5 minutes in the middle of a message. The part that came is set aside. A line ending between messages doesn't begin one.
 - A connection's first bytes go by the same rules as any others, so a web request or a TLS greeting is a bad length. A first message that begins with `/` closes the connection even if line endings came before it, and as soon as its first 1 KiB has come if it's too long.
-- While the disk is full or failing, messages and their connections wait, and the messages are saved once it works again. Syslog has no acknowledgment, so a crash loses those that weren't saved yet. So does a shutdown, if it can't read and save them within about 7 seconds.
+- While the disk is full or failing, messages and their connections wait, and the messages are saved once it works again. That includes reads that fail, are slow or give damaged bytes. There's no limit on the wait, and the log gives the reason at each try. Syslog has no acknowledgment, so a crash loses those that weren't saved yet. So does a shutdown, if it can't read and save them within about 7 seconds.

@@ -1,6 +1,8 @@
 // Handles one sensor's connection. Syslog has no replies, so nothing is ever sent on it.
 import backoff
+import error
 import net
+import tasks
 import server/listener
 import ./frames
 import ./outcomes { judge, set_aside }
@@ -215,7 +217,7 @@ fn Sender.save(edit self, batch: Batch, _source: listener.Connection) {
 
   var retries = backoff.Backoff.new(max_attempts: Int.max_value(), max_delay: 30s)
   loop {
-    try_to_save(batch) catch e {
+    try_in_own_task(batch) catch e {
       Log.line("couldn't save a batch of {batch.size}: {e}")
       if retries.wait() { continue }
       Log.line("the server is stopping, so that batch of {batch.size} may be lost")
@@ -224,5 +226,24 @@ fn Sender.save(edit self, batch: Batch, _source: listener.Connection) {
 
     @saved_count += batch.size
     return
+  }
+}
+
+// If a save can't read the rows that it needs, or runs out of time in a read, the store stops its
+// task. That mustn't be the connection's.
+fn try_in_own_task(batch: Batch) {
+  claim before try_to_save(tried) { tried == batch }
+  claim if succeeds { try_to_save(batch) returned _ }
+
+  // A canceled task can't start another, and `try_to_save` has its own time limit.
+  tasks.uncanceled(
+    forever,
+    () => tasks.isolated(() => try_to_save(batch)),
+  ) catch tasks.StopReport(stop) {
+    if stop.code is some(code) and code == tasks.damaged_row_code {
+      fail error.other("the stored history can't be read, or is damaged")
+    }
+
+    fail error.other("it was stopped, with {stop.code else stop.text()}")
   }
 }

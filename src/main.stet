@@ -20,7 +20,8 @@ claim never uses state.State.record except [state.State.record_all]
 claim never uses state.State.record_all except [state.try_to_save]
 claim never uses saved_state.Database.change except [state.try_to_save]
 claim never uses saved_state.Database.write
-claim never uses state.try_to_save except [collector.Sender.save, by_hand.file]
+claim never uses state.try_to_save except [collector.try_in_own_task, by_hand.file]
+claim never uses collector.try_in_own_task except [collector.Sender.save]
 
 // A route answers 201 only after a save has succeeded, and gives a 4xx only if it hasn't tried one.
 claim before http.route_answers(_, _, answer) inside http.run_route {

@@ -1162,3 +1162,33 @@ test "whatever the disk does for a while, no sensor is cut off and no reading is
   set_time_limit(120s)
   send_through(spells)
 }
+
+test "while the history can't be read, a sensor goes on waiting, and the log says why" {
+  sim.allow_panics(1000)
+  with_server(() => {
+    store_a_history()
+    with_disk(:emptied, () => {
+      expect connect_and_send("sensor", report("vase", "41"), :whole)
+      wait(10m)
+
+      since = checkpoint()
+      wait(1m)
+      expect since.was_logged("the stored history can't be read") and send("sensor", "")
+    })
+  })
+}
+
+test "neither a form nor a shutdown waits for a history that can't be read" {
+  sim.allow_panics(1000)
+  with_server(() => {
+    store_a_history()
+    with_disk(:emptied, () => {
+      expect connect_and_send("sensor", report("vase", "41"), :whole)
+      since = checkpoint()
+      expect enter(good_form).status() >= 500 and checkpoint().at - since.at < 1000
+
+      send_sigterm()
+      expect checkpoint().at - since.at < 8000 and since.was_logged("that batch of 1 may be lost")
+    })
+  })
+}

@@ -696,6 +696,78 @@ test "a report takes each parameter up to its limits" {
   })
 }
 
+// ## Cursors
+
+const vase_listing = "/readings?artwork=vase"
+
+// The vase and the bowl each get 41 to 45, from 10:00 to 10:04.
+fn file_five_each() {
+  for artwork in ["vase", "bowl"] {
+    stream = List.filled_by(5, i => reading_at("10:0{i}:00", "{41 + i}", artwork)).join("")
+    expect connect_and_send("sensor", stream, :whole)
+  }
+}
+
+fn page_at(listing: Str, cursor: Str) -> scenarios.Reply {
+  separator = if listing.has('?') { "&" } else { "?" }
+  anonymous().get("{listing}{separator}cursor={cursor.percent_encode()}")
+}
+
+fn next_of(listing: Str) -> Text { anonymous().get(listing).text_at("next") }
+
+// A page's humidities, and then "…" if it has a `next`.
+fn summary_of(page: scenarios.Reply) -> Text {
+  shown = List.filled_by(page.int_at("readings.size"), i => page.text_at("readings.{i}.humidity"))
+  shown.join(" ") + if page.contains(`"next"`) { " …" } else { "" }
+}
+
+fn with_changed_byte(text: Str, at: Int) -> Text {
+  text[..at] + (if text[at] == 'A' { "B" } else { "A" }) + text[at + 1..]
+}
+
+test "a listing refuses a cursor that it didn't give" {
+  with_server(() => {
+    file_five_each()
+    expect summary_of(page_at("{vase_listing}&limit=2", "")) == "45.00 44.00 …"
+
+    next = next_of("{vase_listing}&limit=2")
+    bad: List<Text> = [
+      "null",
+      "2",
+      next[..next.size - 1],
+      next[..next.size / 2],
+      with_changed_byte(next, next.size / 2),
+      next_of("/readings?artwork=bowl&limit=2"),
+      next_of("/artworks?limit=1"),
+    ]
+    for cursor in bad { expect_refusal(page_at(vase_listing, cursor), "cursor") }
+
+    for listing in ["/artworks", "/set-aside"] {
+      expect_refusal(page_at(listing, "null"), "cursor")
+      expect_refusal(page_at(listing, next), "cursor")
+    }
+  })
+}
+
+test "a cursor stays good after more is filed and a restart, and with another limit or period" {
+  with_server(() => {
+    file_five_each()
+    next = next_of("{vase_listing}&limit=2")
+    expect send("sensor", reading_at("10:05:00", "46"))
+    send_sigterm()
+    start([])
+
+    for (changes, expected) in [
+      ("limit=2", "43.00 42.00 …"),
+      ("limit=10", "43.00 42.00 41.00"),
+      ("before=2027-01-04T10:02:00Z", "42.00 41.00"),
+      ("from=2027-01-04T10:04:00Z", ""),
+    ] {
+      expect summary_of(page_at("{vase_listing}&{changes}", next)) == expected
+    }
+  })
+}
+
 // ## Readings taken by hand
 
 // A form for the vase, at that time on 2027-01-04.

@@ -155,3 +155,117 @@ test "the pages of a history have each reading of that artwork and period once, 
 
   expect shown == wanted.sorted().reversed().map(((at, number)) => (minute(at), number))
 }
+
+// ## Any cursor, in any listing
+
+type Listing = artworks | set_aside | readings(Work)
+data Period { from: When?, before: When? }
+
+// Each item is shown as a text that no other in its listing has.
+fn Listing.page(
+  self,
+  state: State,
+  period: Period,
+  cursor: Text,
+  limit: PageSize,
+) -> store.Page<Text> {
+  match self {
+    :artworks => {
+      page = list_artworks(state, PageQuery { limit, cursor })
+      store.Page { items: page.artworks.map(shown => shown.artwork), next: page.next }
+    }
+    :set_aside => {
+      page = list_set_aside(state, PageQuery { limit, cursor })
+      store.Page { items: page.messages.map(shown => shown.message), next: page.next }
+    }
+    :readings(work) => {
+      from = period.from.map(start => minute(start.minutes))
+      before = period.before.map(end => minute(end.minutes))
+      page = list_readings(state, ReadingsQuery { artwork: work.id, from, before, limit, cursor })
+      store.Page { items: page.readings.map(shown => "{shown.humidity}"), next: page.next }
+    }
+  }
+}
+
+const all_time = Period { from: none, before: none }
+
+// Every cursor that the listing gives. The first is the empty one, and each is one item further on.
+fn Listing.cursors(self, state: State) -> List<Text> {
+  var given: List<Text> = [""]
+  loop {
+    given.push(@page(state, all_time, given[given.size - 1], 1).next else return given)
+  }
+}
+
+// Each artwork has two readings at each time, and as many messages were set aside.
+fn full_state() -> State {
+  var filed = List<(Artwork, Int, Humidity)>()
+  for work in Work.all {
+    for when in When.all {
+      for _ in 0..2 {
+        filed.push((work.id, when.minutes, Percent.units(filed.size)))
+      }
+    }
+  }
+
+  var state = state_with(filed)
+  for number in 0..10 {
+    message = SetAside { reason: :bad_header, bytes: "{number}".bytes, sender: none }
+    state.record(Arrival { at: minute(number / 2), connection: 2, number }, :set_aside(message))
+  }
+
+  state
+}
+
+type Letter = u8 where ' ' <= it <= '~'
+type Slip = intact | start(u8) | end(u8) | changed(u8, Letter) | added(u8, Letter) | upper | doubled
+
+fn Slip.of(self, cursor: Str) -> Text {
+  places = cursor.size + 1
+  match self {
+    :intact => cursor
+    :start(at) => cursor[..Int(at) % places]
+    :end(at) => cursor[Int(at) % places..]
+    :changed(at, letter) => {
+      rest = cursor[Int(at) % places..]
+      "{cursor[..Int(at) % places]}{Char(letter)}{rest[min(1, rest.size)..]}"
+    }
+    :added(at, letter) => "{cursor[..Int(at) % places]}{Char(letter)}{cursor[Int(at) % places..]}"
+    :upper => cursor.upper_ascii()
+    :doubled => cursor.repeat(2)
+  }
+}
+
+// The listing goes on from the cursor's place if it's one of its own, and otherwise refuses it.
+fn check_cursor(state: State, listing: Listing, period: Period, cursor: Text) {
+  own = listing.cursors(state)
+  place = own.find(cursor) else {
+    expect listing.page(state, period, cursor, 1000) fails error.Error { status: 400, .. }
+    return
+  }
+
+  rest = listing.page(state, all_time, "", 1000).items[place..]
+  in_period = listing.page(state, period, "", 1000).items
+  expect listing.page(state, period, cursor, 1000).items == rest.filter(item => in_period.has(item))
+  if listing.page(state, period, cursor, 1).next is some(next) { expect own.has(next) }
+}
+
+test "a cursor that has slipped, or is another listing's, is refused" (
+  giver: Listing,
+  other: Listing?,
+  place: u8,
+  slip: Slip,
+  period: Period,
+) {
+  state = full_state()
+  given = giver.cursors(state)
+  check_cursor(state, other else giver, period, slip.of(given[Int(place) % given.size]))
+}
+
+test "a listing goes on from each of its cursors, in any period" (
+  listing: Listing,
+  period: Period,
+) {
+  state = full_state()
+  for cursor in listing.cursors(state) { check_cursor(state, listing, period, cursor) }
+}

@@ -18,6 +18,7 @@ None.
 12. A reading that got 201 is in the history, even if the power fails straight afterwards.
 13. A form that gets 400 changes nothing.
 14. While the server runs and has room for a sensor's connection, every good message on it is filed exactly once, however busy the server is, and even if the disk fails for a while.
+15. A listing that's given a cursor either goes on from that cursor's place, or refuses it.
 
 ## Other rules
 The owner has settled these:
@@ -34,6 +35,7 @@ The rest:
 - An artwork needn't be registered. Its identifier is 1 to 256 bytes of UTF-8, with no space at either end and no invisible character, such as a control character, a zero-width space or joiner, a soft hyphen or a byte order mark.
 - Asking for the history or a report of an unclear identifier is an error, unless an earlier version filed readings under it.
 - A parameter that a listing or the report doesn't have is reported ahead of any bad or missing one, and only the first is named. One with no name, as in `?=1`, gets 400 with no `field`.
+- A cursor is checked last, so any other bad parameter is named ahead of it. The check catches slips, and doesn't stop a forger.
 - A form gets 403 if it has an `Origin`, `Referer` or `Sec-Fetch-Site` header, whatever site that names, since a browser sent it (rule 8). One from a browser so old that it sends none of them can't be told from curl's.
 - Only a form's first fault is named. A parameter in the URL comes first, then an unknown field, then one that's missing, repeated or badly encoded, and then a bad value.
 - A form's field is bad if it has a malformed percent escape or isn't UTF-8, as a listing's parameter is. A body in JSON or multipart gets 400.

@@ -5,6 +5,7 @@ import json { Json }
 import server/http { Anyone, Later, Request }
 import server/store
 import server/verbs { Verbs }
+import ./cursors
 import ./inputs
 import ./readings { Artwork, Humidity }
 import ./report { HoldMinutes, Question }
@@ -60,17 +61,19 @@ data ArtworksPage is Json { artworks: List<ShownArtwork>, next: Text? }
 
 fn list_artworks(state: State, query: PageQuery) -> ArtworksPage {
   // An artwork is shown with the number of readings that it has.
-  claim if state.has_right_counts() {
+  claim if succeeds and state.has_right_counts() {
     every shown in result.artworks {
       shown.reading_count == state.readings.count_in(:under(shown.artwork))
     }
   }
 
-  page = state.artworks.all().page(query.cursor, query.limit, (artwork, row) => {
+  listing = "artworks"
+  place = cursors.place_of(listing, query.cursor)
+  page = state.artworks.all().page(place, query.limit, (artwork, row) => {
     ShownArtwork { artwork, reading_count: row.reading_count }
   })
 
-  ArtworksPage { artworks: page.items, next: page.next }
+  ArtworksPage { artworks: page.items, next: cursors.next_of(listing, page.next) }
 }
 
 // ## Readings
@@ -98,19 +101,27 @@ fn check_identifier(identifier: Str, artworks: store.Table<Text, ArtworkRow, sto
 // Lists one artwork's readings, with the latest timestamp first.
 fn list_readings(state: State, query: ReadingsQuery) -> ReadingsPage {
   // **The right history.** All that's shown was filed under the artwork that was asked for.
-  claim result.artwork == query.artwork
-  claim every shown in result.readings { was_filed(state, query.artwork, shown) }
+  claim if succeeds { result.artwork == query.artwork }
+  claim if succeeds {
+    every shown in result.readings { was_filed(state, query.artwork, shown) }
+  }
 
   artwork = query.artwork
   var rows = state.readings.all().under(artwork)
   if query.from is some(start) { rows = rows.from((artwork, start)) }
   if query.before is some(end) { rows = rows.before((artwork, end)) }
 
-  page = rows.reversed().page(query.cursor, query.limit, ((_, taken_at, arrival), row) => {
+  listing = "readings of {artwork}"
+  place = cursors.place_of(listing, query.cursor)
+  page = rows.reversed().page(place, query.limit, ((_, taken_at, arrival), row) => {
     ShownReading { taken_at, humidity: row.humidity, sensor: row.sensor, received_at: arrival.at }
   })
 
-  ReadingsPage { artwork: query.artwork, readings: page.items, next: page.next }
+  ReadingsPage {
+    artwork: query.artwork,
+    readings: page.items,
+    next: cursors.next_of(listing, page.next),
+  }
 }
 
 spec fn was_filed(state: State, artwork: Text, shown: ShownReading) -> Bool {
@@ -139,15 +150,19 @@ data SetAsidePage is Json { messages: List<ShownMessage>, next: Text? }
 // The latest comes first.
 fn list_set_aside(state: State, query: PageQuery) -> SetAsidePage {
   // Each is shown with the reason that it was set aside for.
-  claim every shown in result.messages {
-    any arrival: Arrival {
-      state.set_aside.row(arrival) is some(row)
-        and shown.received_at == arrival.at
-        and shown.reason == row.reason.name
+  claim if succeeds {
+    every shown in result.messages {
+      any arrival: Arrival {
+        state.set_aside.row(arrival) is some(row)
+          and shown.received_at == arrival.at
+          and shown.reason == row.reason.name
+      }
     }
   }
 
-  page = state.set_aside.all().reversed().page(query.cursor, query.limit, (arrival, row) => {
+  listing = "set aside"
+  place = cursors.place_of(listing, query.cursor)
+  page = state.set_aside.all().reversed().page(place, query.limit, (arrival, row) => {
     ShownMessage {
       received_at: arrival.at,
       sender: row.sender,
@@ -157,7 +172,7 @@ fn list_set_aside(state: State, query: PageQuery) -> SetAsidePage {
     }
   })
 
-  SetAsidePage { messages: page.items, next: page.next }
+  SetAsidePage { messages: page.items, next: cursors.next_of(listing, page.next) }
 }
 
 // ## The report

@@ -956,6 +956,50 @@ test "a form is taken just if a message with the same values is, and gives the s
   })
 }
 
+fn multipart_of(form: Str) -> Text {
+  parts = form.split('&').map(pair => {
+    (name, value) = pair.cut('=')
+    "--b\r\nContent-Disposition: form-data; name=\"{name}\"\r\n\r\n{value else ""}\r\n"
+  })
+
+  parts.join("") + "--b--\r\n"
+}
+
+const multipart_label = "multipart/form-data; boundary=b"
+const mp_form = "artwork=mp&humidity=48.5&taken_at=2027-01-04T10:00:00Z"
+const mp_json = `{"artwork":"mp","humidity":"48.5","taken_at":"2027-01-04T10:00:00Z"}`
+
+// As a URL-encoded form, this has just an artwork. As multipart, it has an unknown field.
+const two_faced_body = "artwork=\r\n" + multipart_of("{mp_form}&sensor=a")
+
+fn labelled(label: Str) -> scenarios.TestClient { anonymous().with_header("content-type", label) }
+
+fn expect_wrong_kind(reply: scenarios.Reply) {
+  expect reply.status() == 400 and not reply.contains(`"field"`)
+  expect reply.text_at("error").contains("URL-encoded form") and not reply.contains("multipart")
+}
+
+test "a multipart or JSON body is told to send a URL-encoded form, and changes nothing" {
+  refused: List<(Str, Text)> = [
+    (multipart_label, two_faced_body),
+    ("Multipart/Form-Data; boundary=b", two_faced_body),
+    (multipart_label, multipart_of(mp_form)),
+    ("application/json", mp_json),
+    ("application/json", mp_form),
+  ]
+  with_server(() => {
+    for (label, body) in refused { expect_wrong_kind(labelled(label).post("/readings", body)) }
+
+    browser = labelled(multipart_label).with_header("origin", "http://127.0.0.1:8090")
+    expect browser.post("/readings", two_faced_body).status() == 403
+    expect_refusal(labelled(multipart_label).post("/readings?limit=5", two_faced_body), "limit")
+    expect counts() == [] and reasons() == []
+
+    client = labelled("application/x-www-form-urlencoded; charset=UTF-8")
+    expect client.post("/readings", mp_form).status() == 201
+  })
+}
+
 test "a web page can't have its visitor's browser send a form, wherever the page is" {
   with_server(() => {
     for (name, value) in [

@@ -1000,6 +1000,58 @@ test "a multipart or JSON body is told to send a URL-encoded form, and changes n
   })
 }
 
+// A body with no label, or as plain text, is read as a URL-encoded form too.
+table Label  | text: Str                            | is_form: Bool {
+  form       | "application/x-www-form-urlencoded"  | true
+  plain      | "text/plain"                         | true
+  unlabelled | ""                                   | true
+  multipart  | "multipart/form-data"                | false
+  mixed      | "multipart/mixed"                    | false
+  json       | "application/json"                   | false
+  linked     | "application/ld+json"                | false
+  bytes      | "application/octet-stream"           | false
+  longer     | "application/x-www-form-urlencoded2" | false
+  junk       | "junk"                               | false
+}
+
+table LabelEnd | text: Str {
+  bare         | ""
+  boundary     | "; boundary=b"
+  spaced       | " ;charset=UTF-8; boundary=\"b\""
+  misleading   | "; boundary=b; a=application/x-www-form-urlencoded; c=multipart/form-data"
+}
+
+table Encoding | text: Str        | is_plain: Bool {
+  unstated     | ""               | true
+  identity     | "Identity"       | true
+  gzip         | "gzip"           | false
+  listed       | "identity, gzip" | false
+}
+
+test "whatever a body holds, it's only read if it's labelled as a plain URL-encoded form" (
+  label: Label,
+  is_upper: Bool,
+  end: LabelEnd,
+  encoding: Encoding,
+  drawn: Name,
+) {
+  kind: Text = if is_upper { label.text.upper_ascii() } else { label.text }
+  with_server(() => {
+    client = labelled(kind + end.text).with_header("content-encoding", encoding.text)
+    is_read = label.is_form and encoding.is_plain
+    for body in [mp_form, mp_json, multipart_of(mp_form), two_faced_body, "", drawn] {
+      reply = client.post("/readings", body, :form)
+      if is_read {
+        expect reply.status() == if body == mp_form { 201 } else { 400 }
+      } else {
+        expect_wrong_kind(reply)
+      }
+    }
+
+    expect counts() == (if is_read { ["1"] } else { [] }) and reasons() == []
+  })
+}
+
 test "a web page can't have its visitor's browser send a form, wherever the page is" {
   with_server(() => {
     for (name, value) in [

@@ -37,8 +37,9 @@ The rest:
 - A parameter that a listing or the report doesn't have is reported ahead of any bad or missing one, and only the first is named. One with no name, as in `?=1`, gets 400 with no `field`.
 - A cursor is checked last, so any other bad parameter is named ahead of it. The check catches slips, and doesn't stop a forger.
 - A form gets 403 if it has an `Origin`, `Referer` or `Sec-Fetch-Site` header, whatever site that names, since a browser sent it (rule 8). One from a browser so old that it sends none of them can't be told from curl's.
-- Only a form's first fault is named. A parameter in the URL comes first, then an unknown field, then one that's missing, repeated or badly encoded, and then a bad value.
-- A form's field is bad if it has a malformed percent escape or isn't UTF-8, as a listing's parameter is. A body in JSON or multipart gets 400.
+- Only a form's first fault is named. A parameter in the URL comes first, then a body that isn't labelled as a form, then an unknown field, then one that's missing, repeated or badly encoded, and then a bad value.
+- A form's field is bad if it has a malformed percent escape or isn't UTF-8, as a listing's parameter is.
+- A body is read as a URL-encoded form if it's labelled as one, as `text/plain` or not at all. Any other label gets 400 with no `field`, and so does one that's sent twice or isn't UTF-8, or a `Content-Encoding` such as gzip. A body over 2 MB gets 413 before any of that.
 - A form that's sent twice is filed twice, even with the same `Idempotency-Key`.
 - A form doesn't wait for a full or failing disk, as a message does. It gets its error, and the server doesn't try again.
 - A humidity is a plain decimal, with no exponent, plus sign or unit. It's rounded to two places, with a half going up, after its range is checked.

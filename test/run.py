@@ -190,6 +190,9 @@ def enter_extremes():
         status, refusal = enter(form)
         assert (status, refusal["field"]) == (400, field), (status, field)
 
+    status, refusal = enter("a" * LARGEST_BODY, **{"content-type": "multipart/form-data"})
+    assert status == 400 and "field" not in refusal, status
+
     assert enter(FORM, origin=f"http://127.0.0.1:{HTTP_PORT}")[0] == 403
     assert enter(FORM.replace("48.5", "48." + "5" * (LARGEST_BODY - len(FORM) + 1)))[0] == 201
 

@@ -27,6 +27,7 @@ The owner has settled these:
 - Joiners and variation selectors are refused in an identifier, like other invisible characters.
 - Identifiers are compared exactly, so `Vase` and `vase` are two artworks, and so are the two encodings of `café`.
 - A sensor's clock is believed, even if it's far in the past or the future, and a message that's sent twice is filed twice.
+- A sensor is its host name, and a reading can't be taken back.
 - A malformed value in any element sets its message aside.
 - A server with no room turns new connections away, and their messages are lost. So while the disk is full or failing, only as many wait as there's room for. One that's only busy keeps them waiting.
 

@@ -5,7 +5,15 @@ A TCP syslog server that files the humidity readings from conservation chambers 
     stet build
     tmp/main --syslog 127.0.0.1:6601 --http 127.0.0.1:8080 --data data
 
-There's no sign-in or encryption, so keep both ports on a network that you trust.
+There's no sign-in or encryption, so keep both ports on a network that you trust. To read the history under a full host name, you may need to start the server with that name in `HOSTS`, as in `HOSTS=collector.museum.example`. Otherwise the answer is 421.
+
+## When readings can be lost
+While the server runs and has room for a sensor's connection, it files every good message on it exactly once. If it's busy, or the disk is full, slow or failing, the sensor waits for as long as that lasts, and the log says why a save failed. But syslog has no acknowledgment, so in these cases readings can be lost with nothing set aside:
+
+- **No room.** A full server turns new connections away. Allow it 1 MiB of memory and two open files (`ulimit -Hn`) for each sensor, and a few hundred files besides.
+- **Stopping the server** can lose what connected sensors send until they've reconnected, and any backlog that it can't save in about 7 seconds.
+- **A kill** loses the messages that weren't saved yet. SIGHUP ends the server as a kill does, and closing its terminal sends that. Stop it with SIGTERM or Ctrl-C.
+- **Damage to the latest data after a kill** can lose readings that were already filed. The server still starts, and only the log hints at it.
 
 ## Sending a reading
 A sensor puts the artwork, and the relative humidity in percent, in a `chamber@32473` element. Inside a value, `"`, `\` and `]` each need a backslash before them. This is what goes on the wire:
@@ -28,7 +36,8 @@ src/reasons.stet lists the reasons, and NOTES.md has the finer rules.
 ## Entering a reading by hand
 While a sensor is dead, you can read the chamber with a handheld hygrometer, and send that as a URL-encoded form:
 
-    curl http://127.0.0.1:8080/readings -d artwork=1924.7 -d humidity=48.5 -d taken_at=2027-01-04T11:10:00Z
+    curl http://127.0.0.1:8080/readings --data-urlencode 'artwork=1924.7' \
+      --data-urlencode 'humidity=48.5' --data-urlencode 'taken_at=2027-01-04T11:10:00Z'
 
 **A reading can't be taken back,** so check it before you send it. A mistyped artwork starts a new history, and a form that's sent twice is filed twice.
 
@@ -38,7 +47,7 @@ While a sensor is dead, you can read the chamber with a handheld hygrometer, and
 | `humidity` | A plain decimal from 0 to 100, which is rounded to two places. |
 | `taken_at` | A timestamp as in a message, with `Z` or an offset. |
 
-All three are needed. If a value has `+`, `&` or `%` in it, as an offset may, use `--data-urlencode` in place of `-d`. Once the reading is on disk, the answer is 201:
+All three are needed. Keep `--data-urlencode`, since curl's `-d` would file `A+B` under `A B`. Once the reading is on disk, the answer is 201:
 
     {"artwork": "1924.7", "taken_at": "2027-01-04T11:10:00.000Z", "humidity": 48.50,
      "sensor": "by hand", "received_at": "2027-01-06T09:00:12.345678Z"}
@@ -46,6 +55,7 @@ All three are needed. If a value has `+`, `&` or `%` in it, as an offset may, us
 It's then listed, counted and used in reports like any other, and all the readings taken by hand count as one sensor's.
 
 - A missing, empty, bad, repeated or unknown field gets 400, and is named in `field`. So does any parameter in the URL. Nothing is filed or set aside.
+- A body that's labelled as anything but a form, such as multipart or JSON, gets 400 with no `field`.
 - A form that a browser sends gets 403, so that a web page can't file readings.
 - If the reading can't be saved, the answer is 500 or above. A failing disk may have kept it even so, and so may a server that never answered. Look in `/readings` before you send it again.
 
@@ -57,7 +67,9 @@ Open these in a browser, or fetch them. Each gives JSON.
     curl 'http://127.0.0.1:8080/readings?artwork=1924.7&from=2027-01-01T00:00:00Z&before=2027-02-01T00:00:00Z'
     curl 'http://127.0.0.1:8080/set-aside'
 
-Readings and set-aside messages come latest first. A page has up to 100 items, or up to 1,000 with `limit`. If there are more, it has a `next`, which you pass back as `cursor`. A parameter that a listing doesn't have gets 400, even if it's empty, and the response names it in `field`.
+Readings and set-aside messages come latest first. A page has up to 100 items, or up to 1,000 with `limit`. If there are more, it has a `next`, which you pass back as `cursor`. It stays good after a restart, after more is filed, and with another `limit` or period. A cursor must be empty or a `next` that the same listing gave, and in `/readings` for the same artwork. Any other gets 400, with `cursor` in `field`.
+
+A parameter that a listing doesn't have gets 400, even if it's empty, and the response names it in `field`.
 
 ## Reporting on a safe range
 `/report` says whether an artwork stayed within a safe range during a period, such as a loan. It describes the history as it stood at one instant, and changes nothing.
@@ -113,7 +125,7 @@ The proofs cover most of the way from a connection's bytes or a form's fields to
 Messages (src/collector.stet, src/streams.stet, src/outcomes.stet, src/readings.stet):
 - **Split or packed.** However a connection's bytes are cut into reads, its messages come out the same, in order, with none skipped or repeated. Each is saved before the server waits for the next.
 - **Later messages.** A bad or overlong message doesn't hide the ones after it, unless it's the first and begins with `/`. Line endings between messages change nothing, and those inside a message's count stay part of it. No input can crash or hang the parsers.
-- **Staying connected.** The server only closes a connection after a bad length, a first message that begins with `/`, a failed save or a failed read, such as a timeout. But a server that has no room turns new connections away, and their messages are lost.
+- **Staying connected.** The code that handles a connection only ends it after a bad length, a first message that begins with `/`, a save that it gave up on, or a failed read from the sensor, such as a timeout. That it only gives up at a shutdown, and that nothing else turns a sensor away or cuts it off while there's room, is only tested.
 - **Web pages.** Nothing is filed from a syslog connection whose first space is followed by `/`. That covers a browser's request, whatever its method, headers and body.
 - **From bytes to a reading.** Take a message of up to 64 KiB that follows RFC 5424 and escapes every `"`, `\` and `]` in its values. It may end with one LF or CR LF. It's filed if, and only if, it has a timestamp and one `chamber@32473` element with one clear artwork and one believable humidity. The reading has exactly that artwork and that time, whatever else the message holds.
 - **Nothing is made up.** If any other message is filed, its artwork, humidity and timestamp are the ones in its text, leaving backslashes aside.
@@ -137,11 +149,12 @@ Reports (src/report.stet, src/timeline.stet):
 
 ## What's only tested
 - **Keeping the data.** That a save which succeeds has reached the store, and outlasts a crash or a power failure, as a form that got 201 must. Also that a message's failed save is tried again, and what survives a full disk or a shutdown. The failures are simulated.
+- **Strain.** That every reading is filed once, and no connection is closed, through crowds, backlogs and disk reads that fail, hang or give damaged bytes.
 - **Which sensor.** That a message's `sensor` is its host name. A report's verdict depends on this, since a reading stops holding at the same sensor's next one. So give each probe its own host name.
 - **Odd text.** Which identifiers are clear, if they aren't ASCII. That a lone backslash, as in `C:\new`, is kept, and that the other escapes in its message still work. That a malformed message is refused, and with the right reason.
-- **The rest of a form.** That a good form gets 201, and is filed again if it's sent again. Also decoding its fields, refusing a missing, repeated or unknown one and naming it, refusing one that a browser sent, and the answer's JSON.
-- **The listings.** That they leave nothing out. Also their order, periods and pages, `received_at`, the way from a URL to the JSON, and refusing an unknown parameter.
+- **The rest of a form.** That a good form gets 201, and is filed again if it's sent again. Also decoding its fields, refusing a missing, repeated or unknown one and naming it, refusing one that a browser sent or that has another label, and the answer's JSON.
+- **The listings.** That they leave nothing out. Also their order, periods and pages, `received_at`, the way from a URL to the JSON, and refusing an unknown parameter or a bad cursor.
 - **The rest of a report.** Its `mean`, `largest_swing`, spells and gaps, and that order and repeats don't change them. Also reading its parameters, writing its JSON, and that it describes one instant. src/report.tests compares whole reports with a slow model.
 - **Connections.** Sensors that send at once, the timeouts, what's kept of a message that was cut off, that a line ending doesn't count as the start of one, and that the listener hands over first bytes that look like HTTP, TLS or STUN.
 
-src/main.tests also sends generated streams, cut at generated places, through the whole server, and test/run.py runs the built server with 50 sensors, the largest messages and forms, and reports on a year of readings while more are filed.
+src/main.tests also sends generated streams, cut at generated places, through the whole server, and test/run.py runs the built server with 50 sensors, the largest messages and forms, and reports on a year of readings while more are filed. test/strain.py sends it crowds of up to 5,000 sensors, and test/failing_reads.py breaks its reads. slow/backlogs.py sends 5,000 backlogs at once, and has to be run by hand.

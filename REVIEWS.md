@@ -40,7 +40,7 @@ All on the built server. Apart from what's listed below, it behaved as README.md
 - **Sizes.** A report on 6 million readings took 2 s, and 40 reports at once on a year by the minute took 10 s. I also tried 500,000 sensors, and a clock that's stuck.
 
 ### Bugs
-I found one, which is minor, since no ordinary client would send it.
+I found one, which is minor, since no ordinary client would send it. It has since been fixed.
 
 1. **A multipart body can be filed, even with an unknown field.**
    - Input: `POST /readings` with `Content-Type: multipart/form-data; boundary=b`. The body is `artwork=` and CR LF, and then an ordinary multipart form with `artwork` `mp`, `humidity` `48.5`, `taken_at` `2027-01-04T10:00:00Z` and `sensor` `a`.
@@ -48,6 +48,8 @@ I found one, which is minor, since no ordinary client would send it.
    - What it did: answered 201, and filed 48.50 under `mp`.
 
 ### For the owner to decide
+The owner has since decided. 3 and 5 were mended, and README.md gives the rest as they are.
+
 I saw each of these. They're deliberate, or the spec is silent, or they're the library's way, so none counts as a bug.
 1. **Two probes behind one host name are one sensor, which can hide a damp chamber.** A sensor is just its message's host name, and neither README.md nor NOTES.md said so. Every ten minutes `case-4 probe1` sent 70, and `case-4 probe2` sent 50 a second later. The hour's report had only 6 seconds out of range, and the one from 10:01 to 10:10 said `in_range`.
 2. **A slip in a form spoils a report for good.** I entered 84.5, and then 48.5 for the same time. Both hold, so that half hour is `out_of_range`, with a mean of 66.50.
@@ -75,7 +77,7 @@ All on the built server. Apart from what's listed below, it behaved as README.md
 - **The rest.** Data that an early version (7fdd117) wrote before it was killed, README.md's `logger` line with escapes, empty and repeated parameters, times at the ends of the calendar, host names, and shutdowns while sensors send.
 
 ### Bugs
-I found two. Both lose good readings with nothing set aside, and only the log shows it.
+I found two. Both lose good readings with nothing set aside, and only the log shows it. Both have since been fixed.
 
 1. **While the disk fails to read, sensors are cut off and their readings are lost.**
    - Input: file 20,000 readings for each of 50 artworks, and restart. Connect 50 sensors, one for each artwork, and have each send 20 new readings over four seconds. For just those seconds, make reads fail, with `strace -f -p PID -e inject=preadv2:error=EIO`. Emptying `store/*.table` in the data folder, and then writing their bytes back, does the same.
@@ -87,6 +89,8 @@ I found two. Both lose good readings with nothing set aside, and only the log sh
    - What it did: logged many a `couldn't save a batch …`, and `Panic … "the task gave up", with code server.rows_unread`. One sensor's connection was reset, and 1,396 of its 1,440 readings were lost. All six runs with 1,500 to 3,000 sensors lost readings, from 1,368 to 5,584 of them. A run with 1,000 lost none. The number depends on the machine: on a second one, 1,500 sensors lost none, 3,000 lost 700 readings, and 5,000 lost 8,393.
 
 ### For the owner to decide
+The owner has since decided. 1 was mended, and README.md gives the rest as they are.
+
 I saw each of these. They're the library's way, so none counts as a bug.
 1. **A busy server turns sensors away even when it has room for them.** 5,000 sensors each connected, sent 100 readings and closed. In three runs, only 1,209 to 2,029 of them were filed, though 10,000 with one reading each all were. No sender saw an error, nothing was set aside, and the log had one line, `the server is overloaded`. README.md and NOTES.md only warn of a server with no room.
 2. **A clean restart loses readings from sensors that stay connected.** A sensor that sent 100 a second lost the 50 that it sent in the half second after SIGTERM. It saw no error until the server had exited, with code 0. A quiet sensor lost its first reading after the restart, and only saw an error at its second. NOTES.md only says that a shutdown loses what it can't save in about 7 seconds.

@@ -8,6 +8,9 @@ pub fn next_of(listing: Str, place: Text?) -> Text? { with_checksum(listing, try
 
 // Returns the place that the listing gave this cursor for. An empty one is the first page's.
 pub fn place_of(listing: Str, cursor: Str) -> Text {
+  claim if cursor == "" { succeeds and result == "" }
+  claim if fails e { e.status == 400 }
+
   place = cursor.cut_last('.').0
   if cursor != "" and cursor != with_checksum(listing, place) {
     fail inputs.bad_field("cursor", "it isn't a `next` that this listing gave")

@@ -4,7 +4,7 @@ import server/scenarios {
   anonymous, checkpoint, close, connect_to, kill, main_host, power_loss, send_sigterm,
   set_disk_fault, start, wait, write_bytes,
 }
-import ./samples { Piece, framed, joined, report, unframed }
+import ./samples { Piece, framed, joined, reading_frame, timestamp, unframed }
 
 with scenarios
 
@@ -69,7 +69,7 @@ test "a listing refuses a parameter that it doesn't have, and names it" {
     ("/readings?artwrk=vase", "artwrk"),
   )
   with_server(() => {
-    expect connect_and_send("sensor", report("vase", "41"), :whole)
+    expect connect_and_send("sensor", reading_frame("vase", "41"), :whole)
     reply = anonymous().get(target)
     expect reply.status() == 400 and reply.text_at("field") == field
 
@@ -142,15 +142,18 @@ test "a reading isn't filed under a name that only looks like its artwork's, or 
   artwork = each("\u{feff}vase", "vase\u{200b}", "va\u{ad}se", "\u{200b}")
   with_server(() => {
     connect("sensor")
-    expect send("sensor", report(artwork, "41") + report("vase", "42"))
+    expect send("sensor", reading_frame(artwork, "41") + reading_frame("vase", "42"))
     expect column("/artworks", "artworks", "artwork") == ["vase"]
     expect humidities("vase") == ["42.00"] and reasons() == ["unclear_artwork"]
   })
 }
 
 test "messages come out the same, in pieces of any size" {
-  stream =
-    report(`é\"]`, "41") + framed("junk") + report(`é\"]`, "42") + report("vase", "101") + "1x"
+  stream = reading_frame(`é\"]`, "41")
+    + framed("junk")
+    + reading_frame(`é\"]`, "42")
+    + reading_frame("vase", "101")
+    + "1x"
   piece_size = each(1, 2, 3, 7, 64, 100, stream.size)
   with_server(() => {
     connect("sensor")
@@ -158,7 +161,7 @@ test "messages come out the same, in pieces of any size" {
 
     expect humidities(`é\"]`) == ["41.00", "42.00"] and humidities("vase") == []
     expect reasons() == ["bad_header", "humidity_out_of_range", "bad_length"]
-    expect kept_messages() == ["junk", report("vase", "101").cut(' ').1 else "", "1x"]
+    expect kept_messages() == ["junk", unframed(reading_frame("vase", "101")), "1x"]
   })
 }
 
@@ -172,8 +175,8 @@ test "the largest message is shown whole when it's set aside" {
 }
 
 test "a message that's too long is set aside, and nothing inside it is filed" {
-  inner = report("vase", "1")
-  stream = report("vase", "41") + framed(inner.repeat(2000)) + report("vase", "42")
+  inner = reading_frame("vase", "1")
+  stream = reading_frame("vase", "41") + framed(inner.repeat(2000)) + reading_frame("vase", "42")
   piece_size = each(1000, 50_000)
   with_server(() => {
     connect("sensor")
@@ -235,23 +238,23 @@ fn Expected.add(edit self, gap: Gap, sent: Sent) {
   @stream.extend(text_of(gap))
   match sent {
     :reading(is_tricky) => {
-      @stream.extend(report(if is_tricky { tricky_artwork } else { "vase" }, humidity))
+      @stream.extend(reading_frame(if is_tricky { tricky_artwork } else { "vase" }, humidity))
       if not @is_open { return }
       if is_tricky { @tricky.push(humidity) } else { @vase.push(humidity) }
     }
     :largest => {
-      @stream.extend(framed(unframed(report("vase", humidity)).pad_end(65_536)))
+      @stream.extend(framed(unframed(reading_frame("vase", humidity)).pad_end(65_536)))
       if @is_open { @vase.push(humidity) }
     }
-    :too_humid => @add_bad(unframed(report("vase", "101")), "humidity_out_of_range")
+    :too_humid => @add_bad(unframed(reading_frame("vase", "101")), "humidity_out_of_range")
     :junk(pieces) => @add_bad("?" + joined(pieces.first_items(5)), "bad_header")
     :blank(endings) => @add_bad("\n" + text_of(endings), "bad_header")
-    :looks_framed => @add_bad(report("vase", "99"), "bad_header")
+    :looks_framed => @add_bad(reading_frame("vase", "99"), "bad_header")
     :request_line(target) => {
       @add_bad("{target.text} HTTP/1.1\r\n", "bad_header")
       if target == :path and @starts.size == 1 { @is_open = false }
     }
-    :too_long => @add_bad(report("vase", "99").repeat(1000)[..65_535] + "\r\n", "too_long")
+    :too_long => @add_bad(reading_frame("vase", "99").repeat(1000)[..65_535] + "\r\n", "too_long")
   }
 }
 
@@ -331,21 +334,21 @@ test "a message that's too long is set aside once, even if the rest of it never 
 test "a bad length closes the connection, and the sensor can start again" {
   with_server(() => {
     connect("sensor")
-    expect not send("sensor", report("vase", "41") + "x" + report("vase", "1"))
+    expect not send("sensor", reading_frame("vase", "41") + "x" + reading_frame("vase", "1"))
 
     connect("sensor")
-    expect send("sensor", report("vase", "42"))
+    expect send("sensor", reading_frame("vase", "42"))
     expect humidities("vase") == ["41.00", "42.00"] and reasons() == ["bad_length"]
     expect column("/set-aside", "messages", "sender") == ["127.0.0.1"]
   })
 }
 
 test "a message that's cut off is set aside, even if what came would be a reading" {
-  part = each("1", "200 " + (report("vase", "1").cut(' ').1 else ""))
+  part = each("1", "200 " + unframed(reading_frame("vase", "1")))
   hangs_up = each(true, false)
   with_server(() => {
     connect("sensor")
-    expect send("sensor", report("vase", "41") + part)
+    expect send("sensor", reading_frame("vase", "41") + part)
     if hangs_up { close("sensor") }
     wait(if hangs_up { 1s } else { 6m })
     expect humidities("vase") == ["41.00"]
@@ -357,9 +360,9 @@ test "a message that's cut off is set aside, even if what came would be a readin
 test "a sensor that's quiet for a day keeps its connection" {
   with_server(() => {
     connect("sensor")
-    expect send("sensor", report("vase", "41"))
+    expect send("sensor", reading_frame("vase", "41"))
     wait(25h, jumps: 5)
-    expect send("sensor", report("vase", "42"))
+    expect send("sensor", reading_frame("vase", "42"))
     expect humidities("vase") == ["41.00", "42.00"]
   })
 }
@@ -367,7 +370,7 @@ test "a sensor that's quiet for a day keeps its connection" {
 test "a connection is closed after 48 hours of silence" {
   with_server(() => {
     connect("sensor")
-    expect send("sensor", report("vase", "41"))
+    expect send("sensor", reading_frame("vase", "41"))
     wait(47h, jumps: 5)
     expect send("sensor", "")
     wait(2h, jumps: 5)
@@ -379,7 +382,7 @@ test "a connection is closed after 48 hours of silence" {
 test "a message may pause for four minutes at a time" {
   with_server(() => {
     connect("sensor")
-    for piece in report("vase", "41").bytes.chunks(40) {
+    for piece in reading_frame("vase", "41").bytes.chunks(40) {
       expect send("sensor", piece)
       wait(4m)
     }
@@ -392,7 +395,7 @@ test "sensors that send at the same time don't get mixed up" {
   with_server(() => {
     _ = simulate(only: [], () => tasks.map_index(3, i => {
       connect("sensor-{i}")
-      stream = report("shared", "50") + report("own-{i}", "4{i}")
+      stream = reading_frame("shared", "50") + reading_frame("own-{i}", "4{i}")
       for piece in stream.bytes.chunks(70) { expect send("sensor-{i}", piece) }
     }))
 
@@ -407,9 +410,9 @@ test "sensors that send at the same time don't get mixed up" {
 
 test "line endings between messages are passed over" {
   pace = each(Pace.all)
-  stream = "\n{report("vase", "41")}\n{report("vase", "42")}\r\n"
+  stream = "\n{reading_frame("vase", "41")}\n{reading_frame("vase", "42")}\r\n"
     + "\n".repeat(2000)
-    + "{report("vase", "43")}\n"
+    + "{reading_frame("vase", "43")}\n"
   with_server(() => {
     expect connect_and_send("sensor", stream, pace)
     close("sensor")
@@ -420,8 +423,8 @@ test "line endings between messages are passed over" {
 
 test "any other wrong byte is a bad length, and so is a line ending after a digit" {
   pace = each(Pace.all)
-  (wrong, kept) = each(("x", "x"), ("12\n", "12\n"), (unframed(report("vase", "1")), "<"))
-  stream = "{report("vase", "41")}\n{wrong}{report("vase", "42")}"
+  (wrong, kept) = each(("x", "x"), ("12\n", "12\n"), (unframed(reading_frame("vase", "1")), "<"))
+  stream = "{reading_frame("vase", "41")}\n{wrong}{reading_frame("vase", "42")}"
   with_server(() => {
     expect not connect_and_send("sensor", stream, pace)
     expect humidities("vase") == ["41.00"]
@@ -432,7 +435,7 @@ test "any other wrong byte is a bad length, and so is a line ending after a digi
 test "line endings inside a count aren't passed over" {
   pace = each(Pace.all)
   with_server(() => {
-    expect connect_and_send("sensor", "3 \n\n\n" + report("vase", "41"), pace)
+    expect connect_and_send("sensor", "3 \n\n\n" + reading_frame("vase", "41"), pace)
     expect humidities("vase") == ["41.00"]
     expect reasons() == ["bad_header"] and kept_messages() == ["\n\n\n"]
   })
@@ -441,7 +444,7 @@ test "line endings inside a count aren't passed over" {
 test "a message may end with one line ending, and keeps it if it's set aside" {
   pace = each(Pace.all)
   messages = [("41", "\n"), ("42", "\r\n"), ("43", "\n\n"), ("44", "\nx"), ("101", "\n")].map(
-    ((humidity, ending)) => unframed(report("vase", humidity)) + ending
+    ((humidity, ending)) => unframed(reading_frame("vase", humidity)) + ending
   )
   with_server(() => {
     expect connect_and_send("sensor", messages.map(message => framed(message)).join(""), pace)
@@ -453,7 +456,7 @@ test "a message may end with one line ending, and keeps it if it's set aside" {
 
 test "a sensor that goes quiet after a line ending still has 48 hours" {
   pace = each(Pace.all)
-  stream = each("\r", report("vase", "41") + "\n")
+  stream = each("\r", reading_frame("vase", "41") + "\n")
   with_server(() => {
     expect connect_and_send("sensor", stream, pace)
     wait(47h, jumps: 5)
@@ -479,7 +482,7 @@ test "a connection that sends nothing leaves nothing" {
 test "a web request or a TLS greeting is a bad length" {
   pace = each(Pace.all)
   with_server(() => {
-    expect not connect_and_send("web", "GET / HTTP/1.1\r\n\r\n" + report("vase", "41"), pace)
+    expect not connect_and_send("web", "GET / HTTP/1.1\r\n\r\n" + reading_frame("vase", "41"), pace)
     expect not connect_and_send("tls", tls_greeting, pace)
     expect humidities("vase") == []
     expect reasons() == ["bad_length", "bad_length"] and kept_messages() == ["G", "\u{16}"]
@@ -489,7 +492,7 @@ test "a web request or a TLS greeting is a bad length" {
 test "a first message that looks like a request line doesn't stop the next from being filed" {
   pace = each(Pace.all)
   with_server(() => {
-    expect connect_and_send("sensor", "12 x HTTP/1.1\r\n" + report("vase", "41"), pace)
+    expect connect_and_send("sensor", "12 x HTTP/1.1\r\n" + reading_frame("vase", "41"), pace)
     expect humidities("vase") == ["41.00"]
     expect reasons() == ["bad_header"] and kept_messages() == ["x HTTP/1.1\r\n"]
   })
@@ -499,14 +502,14 @@ test "a message that begins with a slash closes the connection, but only if it's
   pace = each(Pace.all)
   request_line = "12 / HTTP/1.1\r\n"
   with_server(() => {
-    expect not connect_and_send("first", request_line + report("vase", "41"), pace)
+    expect not connect_and_send("first", request_line + reading_frame("vase", "41"), pace)
     expect humidities("vase") == [] and reasons() == ["bad_header"]
 
     long_path = framed("/".pad_end(70_000, 'a'))
-    expect not connect_and_send("second", long_path + report("vase", "42"), pace)
+    expect not connect_and_send("second", long_path + reading_frame("vase", "42"), pace)
     expect humidities("vase") == [] and reasons() == ["bad_header", "too_long"]
 
-    stream = report("vase", "43") + request_line + report("vase", "44")
+    stream = reading_frame("vase", "43") + request_line + reading_frame("vase", "44")
     expect connect_and_send("third", stream, pace)
     expect humidities("vase") == ["43.00", "44.00"]
     expect reasons() == ["bad_header", "too_long", "bad_header"]
@@ -518,13 +521,16 @@ test "a web page can't have its visitor's browser file a reading" {
   (method, reason) = each(("POST", "bad_length"), ("23", "bad_header"))
   with_server(() => {
     connect("browser")
-    expect not send("browser", "{method} / HTTP/1.1\r\nHost: a\r\n\r\n" + report("vase", "1"))
+    expect not send(
+      "browser",
+      "{method} / HTTP/1.1\r\nHost: a\r\n\r\n" + reading_frame("vase", "1"),
+    )
     expect humidities("vase") == [] and reasons() == [reason]
   })
 }
 
 test "a request that comes in pieces files nothing, and its start is set aside" {
-  request = "POST / HTTP/1.1\r\nHost: a\r\n\r\n" + report("vase", "1")
+  request = "POST / HTTP/1.1\r\nHost: a\r\n\r\n" + reading_frame("vase", "1")
   with_server(() => {
     connect("browser")
     expect not send("browser", request[..4])
@@ -533,7 +539,7 @@ test "a request that comes in pieces files nothing, and its start is set aside" 
 }
 
 test "a request whose first line is a frame files nothing, wherever it's cut" {
-  request = "23 / HTTP/1.1\r\nHost: a\r\n\r\n" + report("vase", "1")
+  request = "23 / HTTP/1.1\r\nHost: a\r\n\r\n" + reading_frame("vase", "1")
   cut = each(1..30)
   with_server(() => {
     connect("browser")
@@ -543,7 +549,7 @@ test "a request whose first line is a frame files nothing, wherever it's cut" {
 }
 
 test "a message that only mentions HTTP is filed" {
-  message = report("vase", "41").cut(' ').1 else ""
+  message = unframed(reading_frame("vase", "41"))
   with_server(() => {
     connect("sensor")
     expect send("sensor", framed("{message} GET / HTTP/1.1\r\n"))
@@ -567,20 +573,14 @@ fn report_path(changes: Str) -> Text {
   "/report?" + (kept + changed.filter(change => change.has('='))).join("&")
 }
 
-// A whole frame from sensor `a`, at that time on 2027-01-04.
-fn reading_at(clock: Str, humidity: Str, artwork: Str = "vase") -> Text {
-  header = "<134>1 2027-01-04T{clock}Z a hygro - -"
-  framed("{header} [chamber@32473 artwork=\"{artwork}\" humidity=\"{humidity}\"]")
-}
-
 fn morning() -> List<Text> {
   [
-    reading_at("10:00:00", "50"),
-    reading_at("10:10:00", "55"),
-    reading_at("10:20:00", "58"),
-    reading_at("10:30:00", "44"),
-    reading_at("10:40:00", "45"),
-    reading_at("11:30:00", "52"),
+    reading_frame("vase", "50", timestamp("10:00:00")),
+    reading_frame("vase", "55", timestamp("10:10:00")),
+    reading_frame("vase", "58", timestamp("10:20:00")),
+    reading_frame("vase", "44", timestamp("10:30:00")),
+    reading_frame("vase", "45", timestamp("10:40:00")),
+    reading_frame("vase", "52", timestamp("11:30:00")),
   ]
 }
 
@@ -609,9 +609,9 @@ test "a report repeats its parameters, with times in UTC, and has the period's f
 
 test "order, repeats, other artworks, set-aside messages and a restart don't change a report" {
   stream = morning().reversed().join("")
-    + reading_at("10:20:00", "58").repeat(3)
-    + reading_at("11:15:00", "90", "vase 2")
-    + reading_at("11:15:00", "101")
+    + reading_frame("vase", "58", timestamp("10:20:00")).repeat(3)
+    + reading_frame("vase 2", "90", timestamp("11:15:00"))
+    + reading_frame("vase", "101", timestamp("11:15:00"))
   with_server(() => {
     expect connect_and_send("sensor", stream, :whole)
     expect anonymous().get(report_path("")).body == morning_report
@@ -635,9 +635,9 @@ test "a report leaves out the humidities if no reading holds" {
 }
 
 test "a report uses readings as they were filed, and its seconds keep their fractions" {
-  stream = reading_at("10:00:00", "50")
-    + reading_at("10:00:00.000001", "55.005")
-    + reading_at("10:00:00.000002", "55.004")
+  stream = reading_frame("vase", "50", timestamp("10:00:00"))
+    + reading_frame("vase", "55.005", timestamp("10:00:00.000001"))
+    + reading_frame("vase", "55.004", timestamp("10:00:00.000002"))
   with_server(() => {
     expect connect_and_send("sensor", stream, :whole)
     expect anonymous()
@@ -703,7 +703,8 @@ const vase_listing = "/readings?artwork=vase"
 // The vase and the bowl each get 41 to 45, from 10:00 to 10:04.
 fn file_five_each() {
   for artwork in ["vase", "bowl"] {
-    stream = List.filled_by(5, i => reading_at("10:0{i}:00", "{41 + i}", artwork)).join("")
+    stream =
+      List.filled_by(5, i => reading_frame(artwork, "{41 + i}", timestamp("10:0{i}:00"))).join("")
     expect connect_and_send("sensor", stream, :whole)
   }
 }
@@ -753,7 +754,7 @@ test "a cursor stays good after more is filed and a restart, and with another li
   with_server(() => {
     file_five_each()
     next = next_of("{vase_listing}&limit=2")
-    expect send("sensor", reading_at("10:05:00", "46"))
+    expect send("sensor", reading_frame("vase", "46", timestamp("10:05:00")))
     send_sigterm()
     start([])
 
@@ -772,7 +773,7 @@ test "a cursor stays good after more is filed and a restart, and with another li
 
 // A form for the vase, at that time on 2027-01-04.
 fn form_at(clock: Str, humidity: Str) -> Text {
-  "artwork=vase&humidity={humidity}&taken_at=2027-01-04T{clock}Z"
+  "artwork=vase&humidity={humidity}&taken_at={timestamp(clock)}"
 }
 
 const good_form = form_at("11:10:00", "48.5")
@@ -808,7 +809,8 @@ fn summary_until(clock: Str) -> Text {
 }
 
 test "a reading that's entered by hand fills a report's gap" {
-  stream = reading_at("10:00:00", "50") + reading_at("11:00:00", "52")
+  stream = reading_frame("vase", "50", timestamp("10:00:00"))
+    + reading_frame("vase", "52", timestamp("11:00:00"))
   with_server(() => {
     expect connect_and_send("sensor", stream, :whole)
     expect summary_until("11:30:00") == "unknown 3600 0 1800 51.00"
@@ -823,7 +825,7 @@ test "a reading that's entered by hand fills a report's gap" {
 
 test "the readings that were taken by hand count as one sensor's" {
   with_server(() => {
-    expect connect_and_send("sensor", reading_at("10:00:00", "50"), :whole)
+    expect connect_and_send("sensor", reading_frame("vase", "50", timestamp("10:00:00")), :whole)
     expect enter(form_at("10:20:00", "52")).status() == 201
     expect enter(form_at("10:10:00", "58")).status() == 201
 
@@ -843,7 +845,7 @@ test "a form and a message name the same artwork, each with its own escapes" {
     expect reply.text_at("humidity") == "55.01"
     expect reply.text_at("taken_at") == "2027-01-04T11:10:00.000001Z"
 
-    message = reading_at("10:00:00", "50", `Café \"A\" [1\]\\\\2 & co`)
+    message = reading_frame(`Café "A" [1]\\2 & co`, "50")
     expect connect_and_send("sensor", message, :whole)
     expect column("/artworks", "artworks", "artwork") == [`Café "A" [1]\\2 & co`]
     expect counts() == ["2"]
@@ -864,7 +866,11 @@ test "a form that's sent twice is filed twice, even with an idempotency key" {
 test "forms that are sent at once are all filed, while a sensor sends too" {
   with_server(() => {
     _ = tasks.all(
-      () => connect_and_send("sensor", reading_at("11:10:00", "48.5").repeat(1000), :whole),
+      () => connect_and_send(
+        "sensor",
+        reading_frame("vase", "48.5", timestamp("11:10:00")).repeat(1000),
+        :whole,
+      ),
       () => tasks.map_index(20, _ => { expect enter(good_form).status() == 201 }),
     )
 
@@ -939,10 +945,10 @@ test "a form is taken just if a message with the same values is, and gives the s
 ) {
   artwork = joined(pieces)
   humidity = "{thousandths / 500}.{(thousandths % 1000).zero_pad(3)}"
-  form = "artwork={artwork.percent_encode()}&humidity={humidity}"
-    + "&taken_at=2027-01-06T10:00:{(second % 64).zero_pad(2)}Z"
+  taken_at = timestamp("10:00:{(second % 64).zero_pad(2)}")
+  form = "artwork={artwork.percent_encode()}&humidity={humidity}&taken_at={taken_at}"
   with_server(() => {
-    expect connect_and_send("sensor", report(artwork, humidity, second % 64), :whole)
+    expect connect_and_send("sensor", reading_frame(artwork, humidity, taken_at), :whole)
     is_good = reasons() == []
     expect enter(form).status() == if is_good { 201 } else { 400 }
     expect counts() == if is_good { ["2"] } else { [] }
@@ -1077,13 +1083,13 @@ test "a web page can't have its visitor's browser send a form, wherever the page
 test "the history survives a power failure, and goes on from there" {
   with_server(() => {
     connect("sensor")
-    expect send("sensor", report("vase", "41") + framed("junk"))
+    expect send("sensor", reading_frame("vase", "41") + framed("junk"))
     expect humidities("vase") == ["41.00"]
 
     power_loss()
     start([])
     connect("sensor")
-    expect send("sensor", report("vase", "42") + report("", "1"))
+    expect send("sensor", reading_frame("vase", "42") + reading_frame("", "1"))
     expect humidities("vase") == ["41.00", "42.00"]
       and reasons() == ["bad_header", "unclear_artwork"]
   })
@@ -1094,8 +1100,8 @@ test "messages wait while the disk is full or failing, and are then saved once e
   with_server(() => {
     connect("sensor")
     set_disk_fault(fault)
-    expect send("sensor", report("vase", "41") + framed("junk"))
-    expect send("sensor", report("vase", "42"))
+    expect send("sensor", reading_frame("vase", "41") + framed("junk"))
+    expect send("sensor", reading_frame("vase", "42"))
     wait(10m)
     expect humidities("vase") == []
 
@@ -1108,10 +1114,10 @@ test "messages wait while the disk is full or failing, and are then saved once e
 test "a shutdown saves what has arrived, and doesn't wait for a quiet sensor" {
   with_server(() => {
     for sensor in ["quiet", "busy"] { connect(sensor) }
-    expect send("quiet", report("vase", "40"))
+    expect send("quiet", reading_frame("vase", "40"))
     set_disk_fault(:slow(500ms))
-    expect send("busy", report("vase", "41"))
-    expect send("busy", report("vase", "42"))
+    expect send("busy", reading_frame("vase", "41"))
+    expect send("busy", reading_frame("vase", "42"))
 
     since = checkpoint()
     send_sigterm()
@@ -1124,7 +1130,7 @@ test "a shutdown saves what has arrived, and doesn't wait for a quiet sensor" {
 }
 
 test "a shutdown waits for the rest of a message, and sets it aside if that never comes" {
-  message = report("vase", "41")
+  message = reading_frame("vase", "41")
   with_server(() => {
     for sensor in ["slow", "stalled"] {
       connect(sensor)
@@ -1148,7 +1154,7 @@ test "a shutdown that can't save says so" {
   with_server(() => {
     connect("sensor")
     set_disk_fault(:full)
-    expect send("sensor", report("vase", "41"))
+    expect send("sensor", reading_frame("vase", "41"))
 
     since = checkpoint()
     send_sigterm()
@@ -1158,10 +1164,14 @@ test "a shutdown that can't save says so" {
 
 // Sends three messages under faults. `replay` picks one run of the simulation.
 fn send_through_faults(replay: Str = "") {
-  sent = [report("vase", "41", second: 1), framed("junk"), report("vase", "42", second: 2)]
+  sent = [
+    reading_frame("vase", "41", timestamp("10:00:01")),
+    framed("junk"),
+    reading_frame("vase", "42", timestamp("10:00:02")),
+  ]
   with_server(() => {
     connect("before")
-    expect send("before", report("vase", "40"))
+    expect send("before", reading_frame("vase", "40"))
     seen = simulate(replay: replay, () => {
       connect("during")
       _ = write_bytes("during", sent.join(""), 1s)
@@ -1257,8 +1267,8 @@ const junk_count = 16
 // Each artwork gets a reading of 0, and enough junk follows to move those from memory to a file.
 // After a restart, a save has to read that file.
 fn store_a_history() {
-  stream = chambers.map(artwork => report(artwork, "0")).join("")
-    + List.filled_by(200, i => report("a{i}".pad_end(200, 'a'), "0")).join("")
+  stream = chambers.map(artwork => reading_frame(artwork, "0")).join("")
+    + List.filled_by(200, i => reading_frame("a{i}".pad_end(200, 'a'), "0")).join("")
     + framed("j".repeat(65_536)).repeat(junk_count)
   expect connect_and_send("earlier", stream, :whole)
   send_sigterm()
@@ -1306,7 +1316,8 @@ fn send_through(spells: [Spell]) {
     for number, spell in spells {
       with_disk(spell.disk, () => {
         for i, artwork in chambers[..spell.sensor_count] {
-          expect send(artwork, report(artwork, "{number + 1}", second: number + 1))
+          taken_at = timestamp("10:00:0{number + 1}")
+          expect send(artwork, reading_frame(artwork, "{number + 1}", taken_at))
           sent[i].push("{number + 1}.00")
         }
 
@@ -1336,7 +1347,7 @@ test "while the history can't be read, a sensor goes on waiting, and the log say
   with_server(() => {
     store_a_history()
     with_disk(:emptied, () => {
-      expect connect_and_send("sensor", report("vase", "41"), :whole)
+      expect connect_and_send("sensor", reading_frame("vase", "41"), :whole)
       wait(10m)
 
       since = checkpoint()
@@ -1351,7 +1362,7 @@ test "neither a form nor a shutdown waits for a history that can't be read" {
   with_server(() => {
     store_a_history()
     with_disk(:emptied, () => {
-      expect connect_and_send("sensor", report("vase", "41"), :whole)
+      expect connect_and_send("sensor", reading_frame("vase", "41"), :whole)
       since = checkpoint()
       expect enter(good_form).status() >= 500 and checkpoint().at - since.at < 1000
 

@@ -23,8 +23,14 @@ pub fn framed(message: Str) -> Text { "{message.size} {message}" }
 
 pub fn unframed(frame: Str) -> Text { frame.cut(' ').1 else panic("a frame has a space") }
 
-// A whole frame, with a timestamp at that second after 10:00.
-pub fn report(artwork: Str, humidity: Str, second: Int = 0) -> Text {
-  header = "<134>1 2027-01-06T10:00:{second.zero_pad(2)}Z case-4 hygro - -"
+// That time of day in UTC, on 2027-01-04.
+pub fn timestamp(clock: Str) -> Text { "2027-01-04T{clock}Z" }
+
+// A sensor's message with one reading, after its length.
+pub fn reading_frame(artwork: Str, humidity: Str, taken_at: Str = "2027-01-04T10:00:00Z") -> Text {
+  header = "<134>1 {taken_at} case-4 hygro - -"
   framed("{header} [chamber@32473 artwork={quoted(artwork)} humidity={quoted(humidity)}]")
 }
+
+expect reading_frame(`"A\]`, "48.5")
+  == `94 <134>1 2027-01-04T10:00:00Z case-4 hygro - - [chamber@32473 artwork="\"A\\\]" humidity="48.5"]`

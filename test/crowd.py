@@ -9,7 +9,7 @@ import socket
 import sys
 import time
 
-from harness import SYSLOG_PORT, listing, reading, start
+from harness import SYSLOG_PORT, listing, reading_frame, start
 
 OPEN_FILES = 8000  # This is room for 5,000 connections.
 
@@ -27,7 +27,7 @@ def make_room():
 
 @functools.cache
 def minutes(first, count):
-    return b"".join(reading("#####", "a", 50, minutes=n) for n in range(first, first + count))
+    return b"".join(reading_frame("#####", 50, minutes=n) for n in range(first, first + count))
 
 
 # Starts a server with no data. Each sensor has its own artwork, with readings a minute apart.

@@ -36,7 +36,10 @@ def framed(message):
     return b"%d %s" % (len(message), message)
 
 
-def reading(artwork, sensor, humidity, **offset):
+# A sensor's message with one reading, after its length. It's padded with spaces to `size`, and
+# `offset` says how long after the start of 2028 it was taken, as in `minutes=5`.
+def reading_frame(artwork, humidity, host="a", size=0, **offset):
     taken_at = (YEAR_START + datetime.timedelta(**offset)).isoformat()
-    element = f'[chamber@32473 artwork="{artwork}" humidity="{humidity}"]'
-    return framed(f"<134>1 {taken_at}Z {sensor} hygro - - {element}".encode())
+    escaped = artwork.replace("\\", "\\\\").replace('"', '\\"').replace("]", "\\]")
+    element = f'[chamber@32473 artwork="{escaped}" humidity="{humidity}"]'
+    return framed(f"<134>1 {taken_at}Z {host} hygro - - {element}".encode().ljust(size))

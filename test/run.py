@@ -11,7 +11,7 @@ import urllib.error
 import urllib.request
 from concurrent.futures import ThreadPoolExecutor
 
-from harness import HTTP_PORT, SYSLOG_PORT, framed, listing, opener, reading, start
+from harness import HTTP_PORT, SYSLOG_PORT, framed, listing, opener, reading_frame, start
 
 SENSORS = 50
 READINGS_EACH = 1000
@@ -20,13 +20,6 @@ READINGS_EACH = 1000
 def humidities(artwork):
     readings = listing("/readings", "readings", artwork=artwork)
     return [reading["humidity"] for reading in reversed(readings)]
-
-
-def report(artwork, humidity, microsecond=0, size=0):
-    escaped = artwork.replace("\\", "\\\\").replace('"', '\\"').replace("]", "\\]")
-    header = f"<134>1 2027-01-06T10:00:00.{microsecond:06}Z case hygro - -"
-    message = f'{header} [chamber@32473 artwork="{escaped}" humidity="{humidity}"]'
-    return framed(message.encode().ljust(size))
 
 
 # Sends the stream in pieces of random sizes. The server closes its side once it has saved it all.
@@ -49,8 +42,9 @@ def artwork_of(sensor):
 
 def send_many():
     def run_sensor(sensor):
-        reports = [report(artwork_of(sensor), n / 10, n) for n in range(READINGS_EACH)]
-        send(framed(b"junk") + b"".join(reports), largest_piece=5 + sensor**3)
+        artwork = artwork_of(sensor)
+        frames = [reading_frame(artwork, n / 10, microseconds=n) for n in range(READINGS_EACH)]
+        send(framed(b"junk") + b"".join(frames), largest_piece=5 + sensor**3)
 
     with ThreadPoolExecutor(SENSORS) as pool:
         list(pool.map(run_sensor, range(SENSORS)))
@@ -61,12 +55,12 @@ def send_extremes():
     send(
         framed(longest_header + b"[a]" * 21_000) * 20
         + framed(b"\0" * 65_536) * 200
-        + report("large", 1, 1, size=65_536)
-        + report("large", 2, 2, size=65_537)
-        + report("large", 3, 3, size=50_000_000)
+        + reading_frame("large", 1, microseconds=1, size=65_536)
+        + reading_frame("large", 2, microseconds=2, size=65_537)
+        + reading_frame("large", 3, microseconds=3, size=50_000_000)
         + framed(b"x") * 10_000
         + b"\r\n" * 25_000_000
-        + report("large", 4, 4)
+        + reading_frame("large", 4, microseconds=4)
     )
 
 
@@ -88,11 +82,11 @@ def send_refused(stream):
 
 
 def check_first_bytes():
-    send_refused(b"GET / HTTP/1.1\r\n\r\n" + report("web", 1))
-    send_refused(framed(b"/ HTTP/1.1\r\n") + report("web", 2))
-    send_refused(framed(b"/".ljust(70_000, b"a")) + report("web", 3))
-    send(framed(b"x HTTP/1.1\r\n") + report("web", 4), largest_piece=1)
-    send(framed(b"x HTTP/1.1\r\n") + report("web", 5, 1))
+    send_refused(b"GET / HTTP/1.1\r\n\r\n" + reading_frame("web", 1))
+    send_refused(framed(b"/ HTTP/1.1\r\n") + reading_frame("web", 2))
+    send_refused(framed(b"/".ljust(70_000, b"a")) + reading_frame("web", 3))
+    send(framed(b"x HTTP/1.1\r\n") + reading_frame("web", 4), largest_piece=1)
+    send(framed(b"x HTTP/1.1\r\n") + reading_frame("web", 5, microseconds=1))
     assert humidities("web") == [4, 5]
 
     reasons = [message["reason"] for message in listing("/set-aside", "messages")[:5]]
@@ -127,7 +121,7 @@ def year_report(artwork, hold):
 
 # Every other minute is out of range.
 def check_year():
-    send(b"".join(reading("loan", "a", 50 + n % 2 * 10, minutes=n) for n in range(YEAR_MINUTES)))
+    send(b"".join(reading_frame("loan", 50 + n % 2 * 10, minutes=n) for n in range(YEAR_MINUTES)))
     for hold in [1, 2880]:
         year = year_report("loan", hold)
         assert year["seconds_in_range"] == year["seconds_out_of_range"] == YEAR_MINUTES * 30
@@ -153,7 +147,8 @@ def check_one_instant():
         for hundredths in range(6001, 10_001):
             if all(asker.done() for asker in askers):
                 break
-            send(b"".join(reading("loan", "b", hundredths / 100, days=n) for n in [0, 365]))
+            frames = [reading_frame("loan", hundredths / 100, host="b", days=n) for n in [0, 365]]
+            send(b"".join(frames))
         for asker in askers:
             asker.result()
     assert len(seen) > 1, "nothing was filed while the reports ran"
@@ -176,7 +171,7 @@ def enter(form, **headers):
 
 def enter_many():
     with ThreadPoolExecutor(21) as pool:
-        sensor = pool.submit(send, report("vase", 50) * 1000, largest_piece=200)
+        sensor = pool.submit(send, reading_frame("vase", 50) * 1000, largest_piece=200)
         assert [status for status, _ in pool.map(enter, [FORM] * 20)] == [201] * 20
         sensor.result()
 

@@ -1,18 +1,6 @@
 import ./readings { Percent, Reading }
 import ./state { Arrival, SetAside }
-
-fn minute(count: Int) -> Moment { Moment.epoch() + 1m * count }
-
-// Files the readings in this order. Each is an artwork, the minute of its timestamp and a humidity.
-fn state_with(filed: [(Artwork, Int, Humidity)]) -> State {
-  var state = State.new()
-  for number, (artwork, at, humidity) in filed {
-    arrival = Arrival { at: minute(60), connection: 1, number }
-    state.record(arrival, :filed(Reading { artwork, humidity, taken_at: minute(at), sensor: none }))
-  }
-
-  state
-}
+import ./stored { minute, sent, state_with }
 
 fn humidities(page: ReadingsPage) -> Text {
   page.readings.map(reading => "{reading.humidity}").join(" ")
@@ -21,18 +9,30 @@ fn humidities(page: ReadingsPage) -> Text {
 const vase = ReadingsQuery { artwork: "vase", from: none, before: none }
 
 test "each artwork is listed once, with its number of readings" {
-  state = state_with([("vase", 1, 41), ("icon", 1, 42), ("vase", 2, 43)])
+  state =
+    state_with([sent(41, minute(1)), sent(42, minute(1), artwork: "icon"), sent(43, minute(2))])
   expect json.encode(list_artworks(state, PageQuery {}))
     == `{"artworks":[{"artwork":"icon","reading_count":1},{"artwork":"vase","reading_count":2}]}`
 }
 
 test "a history goes by the sensor's timestamps, and a tie by arrival" {
-  state = state_with([("vase", 2, 42), ("vase", 3, 44), ("vase", -1, 41), ("vase", 3, 43)])
+  state = state_with([
+    sent(42, minute(2)),
+    sent(44, minute(3)),
+    sent(41, minute(-1)),
+    sent(43, minute(3)),
+  ])
   expect humidities(list_readings(state, vase)) == "43.00 44.00 42.00 41.00"
 }
 
 test "a history has nothing from an artwork with a similar identifier" {
-  state = state_with([("vas", 1, 1), ("vase", 1, 2), ("vase 2", 1, 3), ("Vase", 1, 4)])
+  state = state_with([
+    sent(1, minute(1), artwork: "vas"),
+    sent(2, minute(1)),
+    sent(3, minute(1), artwork: "vase 2"),
+    sent(4, minute(1), artwork: "Vase"),
+  ])
+
   query = ReadingsQuery { ..vase, from: each(none, minute(0)), before: each(none, minute(9)) }
   expect humidities(list_readings(state, query)) == "2.00"
 }
@@ -45,7 +45,8 @@ test "an unclear identifier is only looked up if readings were once filed under 
 }
 
 test "a period includes its start and not its end" {
-  state = state_with([("vase", 1, 41), ("vase", 2, 42), ("vase", 3, 43), ("vase", 4, 44)])
+  state =
+    state_with([sent(41, minute(1)), sent(42, minute(2)), sent(43, minute(3)), sent(44, minute(4))])
   period = ReadingsQuery { ..vase, from: minute(2), before: minute(4) }
   expect humidities(list_readings(state, period)) == "43.00 42.00"
 
@@ -54,7 +55,7 @@ test "a period includes its start and not its end" {
 }
 
 test "the next page goes on where the last one ended, even in a tie" {
-  state = state_with([("vase", 1, 41), ("vase", 1, 42), ("vase", 1, 43)])
+  state = state_with([sent(41, minute(1)), sent(42, minute(1)), sent(43, minute(1))])
   first = list_readings(state, ReadingsQuery { ..vase, limit: 2 })
   expect humidities(first) == "43.00 42.00"
 
@@ -82,7 +83,7 @@ test "what was set aside is listed latest first, with its reason" {
 }
 
 test "the artworks and the set-aside messages have further pages too" {
-  var state = state_with([("icon", 1, 41), ("vase", 1, 42)])
+  var state = state_with([sent(41, minute(1), artwork: "icon"), sent(42, minute(1))])
   for number, bytes in ["early", "late"] {
     message = SetAside { reason: :bad_header, bytes: bytes.bytes, sender: none }
     state.record(Arrival { at: minute(number), connection: 2, number }, :set_aside(message))
@@ -127,9 +128,11 @@ test "the pages of a history have each reading of that artwork and period once, 
   limit: SmallPage,
 ) {
   // Each reading has its own humidity, which tells it from the others.
-  var filed = List<(Artwork, Int, Humidity)>(), wanted = List<(Int, Int)>()
+  var filed = List<Reading>(), wanted = List<(Int, Int)>()
   for number, (each_work, when) in filings {
-    filed.push((each_work.id, when.minutes, Percent.units(number)))
+    filed.push(
+      sent(Percent.units(number), minute(when.minutes), sensor: none, artwork: each_work.id)
+    )
     is_too_early = from is some(start) and when.minutes < start.minutes
     is_too_late = before is some(end) and when.minutes >= end.minutes
     if each_work == work and not is_too_early and not is_too_late {
@@ -199,11 +202,13 @@ fn Listing.cursors(self, state: State) -> List<Text> {
 
 // Each artwork has two readings at each time, and as many messages were set aside.
 fn full_state() -> State {
-  var filed = List<(Artwork, Int, Humidity)>()
+  var filed = List<Reading>()
   for work in Work.all {
     for when in When.all {
       for _ in 0..2 {
-        filed.push((work.id, when.minutes, Percent.units(filed.size)))
+        filed.push(
+          sent(Percent.units(filed.size), minute(when.minutes), sensor: none, artwork: work.id)
+        )
       }
     }
   }

@@ -1,25 +1,12 @@
 import random
 import time
 import ./readings { Artwork, Reading }
-import ./state { Arrival }
+import ./stored { sent, state_with }
 
 // A time of day on January 2027's 4th, or on another day of that month.
 fn at(clock: Str, day: Int = 4) -> Moment {
   seconds = if clock.size == 5 { ":00" } else { "" }
   time.parse("2027-01-{day.zero_pad(2)}T{clock}{seconds}Z") else panic("that's a time")
-}
-
-fn sent(humidity: Humidity, taken_at: Moment, sensor: Str = "a") -> Reading {
-  Reading { artwork: "vase", humidity, taken_at, sensor: some(sensor) }
-}
-
-fn state_with(filed: [Reading]) -> State {
-  var state = State.new()
-  for number, reading in filed {
-    state.record(Arrival { at: Moment.epoch(), connection: 1, number }, :filed(reading))
-  }
-
-  state
 }
 
 fn ask(filed: [Reading], from: Moment, before: Moment, hold: HoldMinutes = 30) -> Report {
@@ -314,11 +301,8 @@ table Hold | minutes: HoldMinutes {
 type Filings = List<(Source, When, Level)> where it.size <= 12
 
 fn readings_in(filings: Filings) -> List<Reading> {
-  filings.map(((source, when, level)) => Reading {
-    artwork: source.artwork,
-    humidity: level.humidity,
-    taken_at: when.moment(),
-    sensor: source.sensor,
+  filings.map(((source, when, level)) => {
+    sent(level.humidity, when.moment(), source.sensor, source.artwork)
   })
 }
 

@@ -1,51 +1,18 @@
 // These tests run the real main on a simulated network, disk and clock.
 import sim
 import server/scenarios {
-  anonymous, checkpoint, close, connect_to, kill, main_host, power_loss, send_sigterm,
-  set_disk_fault, start, wait, write_bytes,
+  anonymous, checkpoint, close, kill, main_host, power_loss, send_sigterm, set_disk_fault, start,
+  wait, write_bytes,
 }
-import ./samples { Piece, framed, joined, reading_frame, timestamp, unframed }
+import ./samples {
+  Piece, framed, joined, reading_frame, stun_request, timestamp, tls_greeting, unframed,
+}
+import ./scenes/steps {
+  Pace, ShortText, column, connect, connect_and_send, counts, enter, expect_refusal, form_at,
+  good_form, humidities, kept_messages, morning_query, reasons, report_with, send, with_server,
+}
 
 with scenarios
-
-fn with_server(scenario: fn()) {
-  scenarios.run(
-    main,
-    settings: ["--syslog", "127.0.0.1:6601", "--http", "127.0.0.1:8090"],
-    scenario,
-  )
-}
-
-fn connect(sensor: Str) { connect_to(sensor, 6601) }
-
-// Returns whether the connection is still open afterward.
-fn send(sensor: Str, bytes: [u8]) -> Bool {
-  reply = write_bytes(sensor, bytes, 200ms)
-  expect reply.bytes() == ""
-  not reply.is_closed()
-}
-
-type Pace = whole | byte_by_byte
-
-// Opens a connection and sends the stream, or as much of it as the server takes before it closes.
-fn connect_and_send(sensor: Str, stream: [u8], pace: Pace) -> Bool {
-  connect(sensor)
-  stream.chunks(if pace == :whole { stream.size } else { 1 }).all(piece => send(sensor, piece))
-}
-
-// One field of each item in a listing, from the earliest to the latest.
-fn column(path: Str, list: Str, field: Str) -> List<Text> {
-  reply = anonymous().get(path)
-  List.filled_by(reply.int_at("{list}.size"), i => reply.text_at("{list}.{i}.{field}")).reversed()
-}
-
-fn humidities(artwork: Str) -> List<Text> {
-  column("/readings?artwork={artwork.percent_encode()}", "readings", "humidity")
-}
-
-fn reasons() -> List<Text> { column("/set-aside", "messages", "reason") }
-
-fn kept_messages() -> List<Text> { column("/set-aside", "messages", "message") }
 
 test "an artwork with no readings has an empty history" {
   with_server(() => {
@@ -70,18 +37,18 @@ test "a listing refuses a parameter that it doesn't have, and names it" {
   )
   with_server(() => {
     expect connect_and_send("sensor", reading_frame("vase", "41"), :whole)
-    reply = anonymous().get(target)
-    expect reply.status() == 400 and reply.text_at("field") == field
+    expect_refusal(anonymous().get(target), field)
 
     path = "/readings?artwork=vase&from=&before=&limit=5&cursor="
     expect column(path, "readings", "humidity") == ["41.00"]
   })
 }
 
-type Name = Text where it.size <= 20
-
 // This asks the server for its routes, so it covers any that's added later.
-test "every route takes its own parameters, and refuses any other" (drawn: Name, is_first: Bool) {
+test "every route takes its own parameters, and refuses any other" (
+  drawn: ShortText,
+  is_first: Bool,
+) {
   known = ["artwork", "from", "before", "limit", "cursor", "low", "high", "hold"]
   names = known[..] + ["Limit", "limit[]", "limi", "", drawn]
   with_server(() => {
@@ -216,8 +183,6 @@ type Script = List<(Gap, Sent)> where it.size <= 6
 type Cuts = List<(u8, u8)> where it.size <= 8
 
 const tricky_artwork = `é"][chamber@32473 artwork="vase\`
-const tls_greeting: List<u8> = [22, 3, 1, 2, 0, 1, 0, 1, 252, 3, 3]
-const stun_request: List<u8> = concat([[0, 1, 0, 0, 0x21, 0x12, 0xa4, 0x42], "twelve bytes"])
 
 fn text_of(gap: Gap) -> Text { gap.map(ending => ending.text).join("") }
 
@@ -402,7 +367,7 @@ test "sensors that send at the same time don't get mixed up" {
     wait(1s)
     expect humidities("shared") == ["50.00", "50.00", "50.00"]
     for i in 0..3 { expect humidities("own-{i}") == ["4{i}.00"] }
-    expect column("/artworks", "artworks", "reading_count") == ["3", "1", "1", "1"]
+    expect counts() == ["3", "1", "1", "1"]
   })
 }
 
@@ -559,20 +524,6 @@ test "a message that only mentions HTTP is filed" {
 
 // ## The report
 
-const morning_query =
-  "artwork=vase&from=2027-01-04T10:00:00Z&before=2027-01-04T12:00:00Z&low=45&high=55"
-
-// A request for the morning's report, with these parameters in place of its own. One with no `=` is
-// left out.
-fn report_path(changes: Str) -> Text {
-  changed = changes.split('&').list()
-  kept = morning_query.split('&').filter(pair => {
-    not changed.any(change => change.cut('=').0 == pair.cut('=').0)
-  })
-
-  "/report?" + (kept + changed.filter(change => change.has('='))).join("&")
-}
-
 fn morning() -> List<Text> {
   [
     reading_frame("vase", "50", timestamp("10:00:00")),
@@ -603,7 +554,7 @@ test "a report repeats its parameters, with times in UTC, and has the period's f
   changes = each("", "hold=", "hold=30", "from=2027-01-04T11:00:00%2B01:00", "low=45.0&high=55.00")
   with_server(() => {
     expect connect_and_send("sensor", morning().join(""), :whole)
-    expect anonymous().get(report_path(changes)).body == morning_report
+    expect report_with(changes).body == morning_report
   })
 }
 
@@ -614,11 +565,11 @@ test "order, repeats, other artworks, set-aside messages and a restart don't cha
     + reading_frame("vase", "101", timestamp("11:15:00"))
   with_server(() => {
     expect connect_and_send("sensor", stream, :whole)
-    expect anonymous().get(report_path("")).body == morning_report
+    expect report_with("").body == morning_report
 
     power_loss()
     start([])
-    expect anonymous().get(report_path("")).body == morning_report
+    expect report_with("").body == morning_report
     expect humidities("vase").size == 9 and reasons() == ["humidity_out_of_range"]
   })
 }
@@ -628,7 +579,7 @@ test "a report leaves out the humidities if no reading holds" {
   with_server(() => {
     expect connect_and_send("sensor", morning().join(""), :whole)
     hour = "from=2027-01-04T12:00:00Z&before=2027-01-04T13:00:00Z"
-    reply = anonymous().get(report_path("artwork={artwork}&{hour}"))
+    reply = report_with("artwork={artwork}&{hour}")
     expect reply.text_at("verdict") == "unknown" and reply.int_at("seconds_unknown") == 3600
     for name in ["lowest", "highest", "mean", "largest_swing"] { expect not reply.contains(name) }
   })
@@ -640,12 +591,10 @@ test "a report uses readings as they were filed, and its seconds keep their frac
     + reading_frame("vase", "55.004", timestamp("10:00:00.000002"))
   with_server(() => {
     expect connect_and_send("sensor", stream, :whole)
-    expect anonymous()
-      .get(report_path("before=2027-01-04T10:00:01Z"))
-      .contains(
-        `"verdict":"out_of_range","seconds_in_range":0.999999,"seconds_out_of_range":0.000001,`
-          + `"seconds_unknown":0,"lowest":50.00,"highest":55.01,"mean":55.00`
-      )
+    expect report_with("before=2027-01-04T10:00:01Z").contains(
+      `"verdict":"out_of_range","seconds_in_range":0.999999,"seconds_out_of_range":0.000001,`
+        + `"seconds_unknown":0,"lowest":50.00,"highest":55.01,"mean":55.00`
+    )
   })
 }
 
@@ -662,21 +611,16 @@ test "a report names a parameter that's missing, bad or unknown" {
   ]
   with_server(() => {
     for (field, values) in refused {
-      for value in values { expect refused_field("{field}={value}") == field }
+      for value in values { expect_refusal(report_with("{field}={value}"), field) }
     }
 
     for field in ["artwork", "from", "before", "low", "high"] {
-      expect refused_field(field) == field
+      expect_refusal(report_with(field), field)
     }
 
-    expect refused_field("low=56") == "high" and refused_field("low=45&low=46") == "low"
+    expect_refusal(report_with("low=56"), "high")
+    expect_refusal(report_with("low=45&low=46"), "low")
   })
-}
-
-fn refused_field(changes: Str) -> Text {
-  reply = anonymous().get(report_path(changes))
-  expect reply.status() == 400
-  reply.text_at("field")
 }
 
 test "a report takes each parameter up to its limits" {
@@ -689,10 +633,10 @@ test "a report takes each parameter up to its limits" {
       "from=0000-01-01T00:00:00Z&before=0000-01-02T00:00:00Z&hold=2880",
       "from=9999-12-31T00:00:00Z&before=9999-12-31T23:59:59.999999Z&hold=2880",
     ] {
-      expect anonymous().get(report_path(changes)).int_at("days.size") == 1
+      expect report_with(changes).int_at("days.size") == 1
     }
 
-    expect anonymous().get(report_path("before=2028-01-05T10:00:00Z")).int_at("days.size") == 366
+    expect report_with("before=2028-01-05T10:00:00Z").int_at("days.size") == 366
   })
 }
 
@@ -771,17 +715,6 @@ test "a cursor stays good after more is filed and a restart, and with another li
 
 // ## Readings taken by hand
 
-// A form for the vase, at that time on 2027-01-04.
-fn form_at(clock: Str, humidity: Str) -> Text {
-  "artwork=vase&humidity={humidity}&taken_at={timestamp(clock)}"
-}
-
-const good_form = form_at("11:10:00", "48.5")
-
-fn enter(form: Str) -> scenarios.Reply { anonymous().post("/readings", form, :form) }
-
-fn counts() -> List<Text> { column("/artworks", "artworks", "reading_count") }
-
 test "a form's reading is shown as it will be listed, and outlasts a kill or a power failure" {
   cuts_power = each(false, true)
   with_server(() => {
@@ -802,7 +735,7 @@ test "a form's reading is shown as it will be listed, and outlasts a kill or a p
 
 // A report's verdict, three times and mean, from 10:00 to that time.
 fn summary_until(clock: Str) -> Text {
-  reply = anonymous().get(report_path("before=2027-01-04T{clock}Z"))
+  reply = report_with("before=2027-01-04T{clock}Z")
   ["verdict", "seconds_in_range", "seconds_out_of_range", "seconds_unknown", "mean"]
     .map(name => reply.text_at(name))
     .join(" ")
@@ -817,7 +750,7 @@ test "a reading that's entered by hand fills a report's gap" {
 
     expect enter(form_at("10:30:00", "47")).status() == 201
     expect summary_until("11:30:00") == "in_range 5400 0 0 49.67"
-    reply = anonymous().get(report_path("before=2027-01-04T11:30:00Z"))
+    reply = report_with("before=2027-01-04T11:30:00Z")
     expect reply.text_at("lowest") == "47.00" and reply.int_at("gap_count") == 0
     expect humidities("vase") == ["50.00", "47.00", "52.00"]
   })
@@ -830,7 +763,7 @@ test "the readings that were taken by hand count as one sensor's" {
     expect enter(form_at("10:10:00", "58")).status() == 201
 
     expect summary_until("10:30:00") == "out_of_range 1200 600 0 51.67"
-    expect anonymous().get(report_path("before=2027-01-04T10:30:00Z")).json_at("spells")
+    expect report_with("before=2027-01-04T10:30:00Z").json_at("spells")
       == `[{"from":"2027-01-04T10:10:00.000Z","before":"2027-01-04T10:20:00.000Z",`
         + `"seconds":600,"lowest":50.00,"highest":58.00}]`
   })
@@ -881,10 +814,6 @@ test "forms that are sent at once are all filed, while a sensor sends too" {
 // The good form, with this in place of one field.
 fn form_with(field: Str, pairs: Str) -> Text {
   good_form.split('&').map(pair => if pair.cut('=').0 == field { pairs } else { pair }).join("&")
-}
-
-fn expect_refusal(reply: scenarios.Reply, field: Str) {
-  expect reply.status() == 400 and reply.text_at("field") == field
 }
 
 test "a form names a field that's missing, empty, bad, repeated or unknown, and changes nothing" {
@@ -1039,7 +968,7 @@ test "whatever a body holds, it's only read if it's labelled as a plain URL-enco
   is_upper: Bool,
   end: LabelEnd,
   encoding: Encoding,
-  drawn: Name,
+  drawn: ShortText,
 ) {
   kind: Text = if is_upper { label.text.upper_ascii() } else { label.text }
   with_server(() => {
@@ -1198,7 +1127,7 @@ fn send_through_faults(replay: Str = "") {
     is_whole = saved == "40.00 41.00 42.00; bad_header"
     is_start = saved is "40.00; " | "40.00 41.00; " | "40.00 41.00; bad_header"
     expect is_whole or (is_start and not seen)
-    expect column("/artworks", "artworks", "reading_count") == ["{humidities("vase").size}"]
+    expect counts() == ["{humidities("vase").size}"]
   })
 }
 

@@ -34,3 +34,7 @@ pub fn reading_frame(artwork: Str, humidity: Str, taken_at: Str = "2027-01-04T10
 
 expect reading_frame(`"A\]`, "48.5")
   == `94 <134>1 2027-01-04T10:00:00Z case-4 hygro - - [chamber@32473 artwork="\"A\\\]" humidity="48.5"]`
+
+// The first bytes of other protocols.
+pub const tls_greeting: List<u8> = [22, 3, 1, 2, 0, 1, 0, 1, 252, 3, 3]
+pub const stun_request: List<u8> = concat([[0, 1, 0, 0, 0x21, 0x12, 0xa4, 0x42], "twelve bytes"])

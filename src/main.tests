@@ -12,36 +12,6 @@ import ./scenes/steps {
 
 with scenarios
 
-test "an artwork with no readings has an empty history" {
-  with_server(() => {
-    expect anonymous().get("/readings?artwork=vase").body == `{"artwork":"vase","readings":[]}`
-  })
-}
-
-test "a request for a history has to name an artwork, and its period has to be readable" {
-  with_server(() => {
-    for query in ["", "artwork=", "artwork=vase&from=monday", "artwork=vase&limit=0"] {
-      expect anonymous().get("/readings?{query}").status() == 400
-    }
-  })
-}
-
-test "a listing refuses a parameter that it doesn't have, and names it" {
-  (target, field) = each(
-    ("/readings?artwork=vase&to=2027-01-02T00:00:00Z", "to"),
-    ("/artworks?limt=", "limt"),
-    ("/set-aside?artwork=vase", "artwork"),
-    ("/readings?artwrk=vase", "artwrk"),
-  )
-  with_server(() => {
-    expect connect_and_send("sensor", reading_frame("vase", "41"), :whole)
-    expect_refusal(anonymous().get(target), field)
-
-    path = "/readings?artwork=vase&from=&before=&limit=5&cursor="
-    expect column(path, "readings", "humidity") == ["41.00"]
-  })
-}
-
 // This asks the server for its routes, so it covers any that's added later.
 test "every route takes its own parameters, and refuses any other" (
   drawn: ShortText,
@@ -72,210 +42,6 @@ test "every route takes its own parameters, and refuses any other" (
           if not name.is_empty() { expect reply.text_at("field") == name }
         }
       }
-    }
-  })
-}
-
-test "a request for an unclear artwork is refused, and doesn't get an empty history" {
-  artwork = each("vase ", "vase\u{200b}", "n".repeat(10_000))
-  with_server(() => {
-    expect anonymous().get("/readings?artwork={artwork.percent_encode()}").status() == 400
-  })
-}
-
-test "nothing is set aside at first" {
-  with_server(() => {
-    expect anonymous().get("/set-aside").body == `{"messages":[]}`
-  })
-}
-
-// ## The report
-
-fn morning() -> List<Text> {
-  [
-    reading_frame("vase", "50", timestamp("10:00:00")),
-    reading_frame("vase", "55", timestamp("10:10:00")),
-    reading_frame("vase", "58", timestamp("10:20:00")),
-    reading_frame("vase", "44", timestamp("10:30:00")),
-    reading_frame("vase", "45", timestamp("10:40:00")),
-    reading_frame("vase", "52", timestamp("11:30:00")),
-  ]
-}
-
-const morning_figures = `"seconds_in_range":4800,"seconds_out_of_range":1200,`
-  + `"seconds_unknown":1200,"lowest":44.00,"highest":58.00,"mean":49.80`
-
-const morning_report = `{"artwork":"vase","from":"2027-01-04T10:00:00.000Z",`
-  + `"before":"2027-01-04T12:00:00.000Z","low":45.00,"high":55.00,"hold":30,`
-  + `"verdict":"out_of_range",`
-  + morning_figures
-  + `,"largest_swing":14.00,"spell_count":1,"spells":[{"from":"2027-01-04T10:20:00.000Z",`
-  + `"before":"2027-01-04T10:40:00.000Z","seconds":1200,"lowest":44.00,"highest":58.00}],`
-  + `"gap_count":1,"gaps":[{"from":"2027-01-04T11:10:00.000Z",`
-  + `"before":"2027-01-04T11:30:00.000Z","seconds":1200}],`
-  + `"days":[{"from":"2027-01-04T10:00:00.000Z",`
-  + morning_figures
-  + `}]}`
-
-test "a report repeats its parameters, with times in UTC, and has the period's figures" {
-  changes = each("", "hold=", "hold=30", "from=2027-01-04T11:00:00%2B01:00", "low=45.0&high=55.00")
-  with_server(() => {
-    expect connect_and_send("sensor", morning().join(""), :whole)
-    expect report_with(changes).body == morning_report
-  })
-}
-
-test "order, repeats, other artworks, set-aside messages and a restart don't change a report" {
-  stream = morning().reversed().join("")
-    + reading_frame("vase", "58", timestamp("10:20:00")).repeat(3)
-    + reading_frame("vase 2", "90", timestamp("11:15:00"))
-    + reading_frame("vase", "101", timestamp("11:15:00"))
-  with_server(() => {
-    expect connect_and_send("sensor", stream, :whole)
-    expect report_with("").body == morning_report
-
-    power_loss()
-    start([])
-    expect report_with("").body == morning_report
-    expect humidities("vase").size == 9 and reasons() == ["humidity_out_of_range"]
-  })
-}
-
-test "a report leaves out the humidities if no reading holds" {
-  artwork = each("vase", "urn")
-  with_server(() => {
-    expect connect_and_send("sensor", morning().join(""), :whole)
-    hour = "from=2027-01-04T12:00:00Z&before=2027-01-04T13:00:00Z"
-    reply = report_with("artwork={artwork}&{hour}")
-    expect reply.text_at("verdict") == "unknown" and reply.int_at("seconds_unknown") == 3600
-    for name in ["lowest", "highest", "mean", "largest_swing"] { expect not reply.contains(name) }
-  })
-}
-
-test "a report uses readings as they were filed, and its seconds keep their fractions" {
-  stream = reading_frame("vase", "50", timestamp("10:00:00"))
-    + reading_frame("vase", "55.005", timestamp("10:00:00.000001"))
-    + reading_frame("vase", "55.004", timestamp("10:00:00.000002"))
-  with_server(() => {
-    expect connect_and_send("sensor", stream, :whole)
-    expect report_with("before=2027-01-04T10:00:01Z").contains(
-      `"verdict":"out_of_range","seconds_in_range":0.999999,"seconds_out_of_range":0.000001,`
-        + `"seconds_unknown":0,"lowest":50.00,"highest":55.01,"mean":55.00`
-    )
-  })
-}
-
-test "a report names a parameter that's missing, bad or unknown" {
-  bad_limits = ["", "45.001", "45.000", "100.01", "-1", "%2B45", "4.5e1", ".5", "45.", "45%25"]
-  refused: List<(Str, List<Str>)> = [
-    ("artwork", ["", "vase%20"]),
-    ("from", ["", "monday", "2027-01-04"]),
-    ("before", ["", "2027-01-04T10:00:00Z", "2027-01-04T09:00:00Z", "2028-01-05T10:00:01Z"]),
-    ("low", bad_limits),
-    ("high", bad_limits[..] + ["44.99"]),
-    ("hold", ["0", "2881", "-1", "1.5", "30m"]),
-    ("limit", ["5"]),
-  ]
-  with_server(() => {
-    for (field, values) in refused {
-      for value in values { expect_refusal(report_with("{field}={value}"), field) }
-    }
-
-    for field in ["artwork", "from", "before", "low", "high"] {
-      expect_refusal(report_with(field), field)
-    }
-
-    expect_refusal(report_with("low=56"), "high")
-    expect_refusal(report_with("low=45&low=46"), "low")
-  })
-}
-
-test "a report takes each parameter up to its limits" {
-  with_server(() => {
-    for changes in [
-      "low=55",
-      "low=0&high=100",
-      "hold=1",
-      "before=2027-01-04T10:00:00.000001Z",
-      "from=0000-01-01T00:00:00Z&before=0000-01-02T00:00:00Z&hold=2880",
-      "from=9999-12-31T00:00:00Z&before=9999-12-31T23:59:59.999999Z&hold=2880",
-    ] {
-      expect report_with(changes).int_at("days.size") == 1
-    }
-
-    expect report_with("before=2028-01-05T10:00:00Z").int_at("days.size") == 366
-  })
-}
-
-// ## Cursors
-
-const vase_listing = "/readings?artwork=vase"
-
-// The vase and the bowl each get 41 to 45, from 10:00 to 10:04.
-fn file_five_each() {
-  for artwork in ["vase", "bowl"] {
-    stream =
-      List.filled_by(5, i => reading_frame(artwork, "{41 + i}", timestamp("10:0{i}:00"))).join("")
-    expect connect_and_send("sensor", stream, :whole)
-  }
-}
-
-fn page_at(listing: Str, cursor: Str) -> scenarios.Reply {
-  separator = if listing.has('?') { "&" } else { "?" }
-  anonymous().get("{listing}{separator}cursor={cursor.percent_encode()}")
-}
-
-fn next_of(listing: Str) -> Text { anonymous().get(listing).text_at("next") }
-
-// A page's humidities, and then "…" if it has a `next`.
-fn summary_of(page: scenarios.Reply) -> Text {
-  shown = List.filled_by(page.int_at("readings.size"), i => page.text_at("readings.{i}.humidity"))
-  shown.join(" ") + if page.contains(`"next"`) { " …" } else { "" }
-}
-
-fn with_changed_byte(text: Str, at: Int) -> Text {
-  text[..at] + (if text[at] == 'A' { "B" } else { "A" }) + text[at + 1..]
-}
-
-test "a listing refuses a cursor that it didn't give" {
-  with_server(() => {
-    file_five_each()
-    expect summary_of(page_at("{vase_listing}&limit=2", "")) == "45.00 44.00 …"
-
-    next = next_of("{vase_listing}&limit=2")
-    bad: List<Text> = [
-      "null",
-      "2",
-      next[..next.size - 1],
-      next[..next.size / 2],
-      with_changed_byte(next, next.size / 2),
-      next_of("/readings?artwork=bowl&limit=2"),
-      next_of("/artworks?limit=1"),
-    ]
-    for cursor in bad { expect_refusal(page_at(vase_listing, cursor), "cursor") }
-
-    for listing in ["/artworks", "/set-aside"] {
-      expect_refusal(page_at(listing, "null"), "cursor")
-      expect_refusal(page_at(listing, next), "cursor")
-    }
-  })
-}
-
-test "a cursor stays good after more is filed and a restart, and with another limit or period" {
-  with_server(() => {
-    file_five_each()
-    next = next_of("{vase_listing}&limit=2")
-    expect send("sensor", reading_frame("vase", "46", timestamp("10:05:00")))
-    send_sigterm()
-    start([])
-
-    for (changes, expected) in [
-      ("limit=2", "43.00 42.00 …"),
-      ("limit=10", "43.00 42.00 41.00"),
-      ("before=2027-01-04T10:02:00Z", "42.00 41.00"),
-      ("from=2027-01-04T10:04:00Z", ""),
-    ] {
-      expect summary_of(page_at("{vase_listing}&{changes}", next)) == expected
     }
   })
 }

@@ -222,6 +222,17 @@ fn full_state() -> State {
   state
 }
 
+test "a cursor that an earlier version gave still goes on from its place" {
+  (listing, cursor) = each(
+    (Listing.artworks, "bZnvsFZhc2U.66f1acfa"),
+    (Listing.set_aside, "-eWUlaQOThwAoQKhCQ.2a085e86"),
+    (Listing.readings(:vase), "Xtv53KgDhEQMyN_ZAKTWk6QAoQGhEw.ffb55f0b"),
+  )
+  state = full_state()
+  everything = listing.page(state, all_time, "", 1000).items
+  expect listing.page(state, all_time, cursor, 1000).items == everything[1..]
+}
+
 type Letter = u8 where ' ' <= it <= '~'
 type Slip = intact | start(u8) | end(u8) | changed(u8, Letter) | added(u8, Letter) | upper | doubled
 

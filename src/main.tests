@@ -1,8 +1,16 @@
 // Scenes about the program as a whole. Those about one subject are in scenes/.
-import server/scenarios { anonymous }
+import server/scenarios { anonymous, run_command }
 import ./scenes/steps { ShortText, good_form, morning_query, with_server }
 
 with scenarios
+
+test "a second server on the same data exits with 3, and one with no --http exits with 2" {
+  with_server(() => {
+    expect run_command("--syslog 127.0.0.1:6602 --http 127.0.0.1:8091").exit_code == 3
+    expect anonymous().get("/artworks").status() == 200
+    expect run_command("--syslog 127.0.0.1:6602").exit_code == 2
+  })
+}
 
 // This asks the server for its routes, so it covers any that's added later.
 test "every route takes its own parameters, and refuses any other" (

@@ -27,8 +27,14 @@ pub fn unframed(frame: Str) -> Text { frame.cut(' ').1 else panic("a frame has a
 pub fn timestamp(clock: Str) -> Text { "2027-01-04T{clock}Z" }
 
 // A sensor's message with one reading, after its length.
-pub fn reading_frame(artwork: Str, humidity: Str, taken_at: Str = "2027-01-04T10:00:00Z") -> Text {
-  header = "<134>1 {taken_at} case-4 hygro - -"
+pub fn reading_frame(
+  artwork: Str,
+  humidity: Str,
+  taken_at: Str = "2027-01-04T10:00:00Z",
+  host: Str = "case-4",
+  app: Str = "hygro",
+) -> Text {
+  header = "<134>1 {taken_at} {host} {app} - -"
   framed("{header} [chamber@32473 artwork={quoted(artwork)} humidity={quoted(humidity)}]")
 }
 

@@ -1,6 +1,6 @@
 // Readings that are entered by hand.
 import tasks
-import server/scenarios { anonymous, kill, power_loss, start }
+import server/scenarios { anonymous, kill, power_loss, start, write }
 import ../samples { Piece, joined, reading_frame, timestamp }
 import ./steps {
   ShortText, column, connect_and_send, counts, enter, expect_refusal, form_at, good_form,
@@ -161,6 +161,39 @@ test "a form names a field that's missing, empty, bad, repeated or unknown, and 
   })
 }
 
+test "a form names an unknown field first, then a missing one, and then its first bad value" {
+  with_server(() => {
+    for (form, field) in [
+      ("artwork=vase+&humidity=101&sensor=a", "sensor"),
+      ("artwork=vase+&humidity=101", "taken_at"),
+      ("artwork=vase+&humidity=101&taken_at=x", "artwork"),
+      ("artwork=vase&humidity=101&taken_at=x", "humidity"),
+    ] {
+      expect_refusal(enter(form), field)
+    }
+  })
+}
+
+test "a form's or a message's timestamp has to fall in the years 0000 to 9999, in UTC" {
+  (taken_at, filed_at) = each(
+    ("9999-12-31T23:00:00-00:59", some("9999-12-31T23:59:00.000Z")),
+    ("0000-01-01T01:00:00+01:00", some("0000-01-01T00:00:00.000Z")),
+    ("9999-12-31T23:00:00-01:00", none),
+    ("0000-01-01T00:00:00+00:01", none),
+  )
+  with_server(() => {
+    expect connect_and_send("sensor", reading_frame("vase", "41", taken_at), :whole)
+    reply = enter(form_with("taken_at", "taken_at={taken_at.percent_encode()}"))
+    filed = column("/readings?artwork=vase", "readings", "taken_at")
+    if filed_at is some(shown) {
+      expect reply.status() == 201 and filed == [shown, shown] and reasons() == []
+    } else {
+      expect_refusal(reply, "taken_at")
+      expect filed == [] and reasons() == ["bad_timestamp"]
+    }
+  })
+}
+
 type Pieces = List<Piece> where it.size <= 5
 
 test "a form is taken just if a message with the same values is, and gives the same reading" (
@@ -230,6 +263,20 @@ test "a multipart or JSON body is told to send a URL-encoded form, and changes n
 
     client = labelled("application/x-www-form-urlencoded; charset=UTF-8")
     expect client.post("/readings", mp_form).status() == 201
+  })
+}
+
+test "a label that's sent twice is refused, and a body over 2 MB is refused before its label" {
+  // A test's client sends a header only once, so this request is written out.
+  labelled_twice = "POST /readings HTTP/1.1\r\nHost: 127.0.0.1\r\n"
+    + "Content-Type: application/x-www-form-urlencoded\r\n".repeat(2)
+    + "Content-Length: {good_form.size}\r\n\r\n{good_form}"
+  with_server(() => {
+    expect_wrong_kind(write("client", labelled_twice, 1s)[0])
+    expect_wrong_kind(anonymous().post("/readings", "a".repeat(2_000_000), :json))
+    expect anonymous().post("/readings", "a".repeat(2_000_001), :json).status() == 413
+    expect counts() == []
+    expect labelled("").post("/readings", good_form).status() == 201
   })
 }
 

@@ -48,6 +48,31 @@ test "nothing is set aside at first" {
   })
 }
 
+test "a page has 100 readings, or as many as its limit, which is 1,000 at most" {
+  with_server(() => {
+    expect connect_and_send("sensor", reading_frame("vase", "41").repeat(1001), :whole)
+    for (limit, size) in [("", 100), ("&limit=1000", 1000)] {
+      page = anonymous().get("/readings?artwork=vase{limit}")
+      expect page.int_at("readings.size") == size and page.text_at("next") != ""
+    }
+
+    expect_refusal(anonymous().get("/readings?artwork=vase&limit=1001"), "limit")
+  })
+}
+
+test "a listing names an unknown parameter first, then a bad one, and a bad cursor last" {
+  with_server(() => {
+    for (query, field) in [
+      ("artwork=vase&cursor=null&limit=0&to=x", "to"),
+      ("artwork=vase&cursor=null&limit=0", "limit"),
+      ("artwork=vase&cursor=null", "cursor"),
+      ("artwork=vase%20&cursor=null", "artwork"),
+    ] {
+      expect_refusal(anonymous().get("/readings?{query}"), field)
+    }
+  })
+}
+
 // ## Cursors
 
 const vase_listing = "/readings?artwork=vase"

@@ -2,7 +2,8 @@
 import server/scenarios { anonymous, close, wait }
 import ../samples { framed, reading_frame, unframed }
 import ./steps {
-  Pace, column, connect, connect_and_send, humidities, kept_messages, reasons, send, with_server,
+  Pace, column, connect, connect_and_send, counts, humidities, kept_messages, reasons, send,
+  with_server,
 }
 
 with scenarios
@@ -28,6 +29,15 @@ test "a reading isn't filed under a name that only looks like its artwork's, or 
     expect send("sensor", reading_frame(artwork, "41") + reading_frame("vase", "42"))
     expect column("/artworks", "artworks", "artwork") == ["vase"]
     expect humidities("vase") == ["42.00"] and reasons() == ["unclear_artwork"]
+  })
+}
+
+test "the two encodings of an accent make two artworks" {
+  stream = reading_frame("caf\u{e9}", "41") + reading_frame("cafe\u{301}", "42")
+  with_server(() => {
+    expect connect_and_send("sensor", stream, :whole)
+    expect column("/artworks", "artworks", "artwork") == ["caf\u{e9}", "cafe\u{301}"]
+    expect counts() == ["1", "1"]
   })
 }
 

@@ -79,6 +79,22 @@ test "a report uses readings as they were filed, and its seconds keep their frac
   })
 }
 
+test "two probes with one host name are one sensor, so one can hide what the other reads" {
+  stream = reading_frame("vase", "70", timestamp("10:00:00"), host: "case-4", app: "probe1")
+    + reading_frame("vase", "50", timestamp("10:00:01"), host: "case-4", app: "probe2")
+    + reading_frame("bowl", "70", timestamp("10:00:00"), host: "probe1")
+    + reading_frame("bowl", "50", timestamp("10:00:01"), host: "probe2")
+  with_server(() => {
+    expect connect_and_send("sensor", stream, :whole)
+    vase = report_with("before=2027-01-04T10:10:00Z")
+    expect vase.int_at("seconds_in_range") == 599 and vase.int_at("seconds_out_of_range") == 1
+    expect vase.text_at("mean") == "50.03"
+
+    bowl = report_with("artwork=bowl&before=2027-01-04T10:10:00Z")
+    expect bowl.int_at("seconds_out_of_range") == 600 and bowl.text_at("mean") == "60.02"
+  })
+}
+
 test "a report names a parameter that's missing, bad or unknown" {
   bad_limits = ["", "45.001", "45.000", "100.01", "-1", "%2B45", "4.5e1", ".5", "45.", "45%25"]
   refused: List<(Str, List<Str>)> = [

@@ -16,8 +16,6 @@ const sensor = "by hand"
 // The fields are text, since the library reads numbers and times more loosely than a message does.
 data ReadingForm is http.Form { artwork: Text, humidity: Text, taken_at: Text }
 
-const field_names: [Str] = ["artwork", "humidity", "taken_at"]
-
 data Receipt is Json { artwork: Text, reading: Flat<ShownReading> }
 
 pub fn add_route(edit router: http.Router<()>) { router.write("POST /readings", enter) }
@@ -38,7 +36,7 @@ fn enter(
   }
 
   claim before reading_in(given) {
-    any Later<ReadingForm>.read(_) returned form { form == given }
+    any Later<ReadingForm>.read(_) returned sent { sent == given }
   }
 
   claim try_to_save.calls.size <= 1
@@ -50,16 +48,8 @@ fn enter(
   claim if fails e { e.status >= 500 or try_to_save never called }
 
   if is_from_web_page(request) { fail error.forbidden("a web page can't file a reading") }
-
-  // The library would ignore a parameter or an unknown field, and would read a multipart form.
-  inputs.refuse_unknown(inputs.query_of(request), [], "a form's URL has no parameters")
-  if not is_url_encoded(request) {
-    fail error.bad_request("send a URL-encoded form, with no content-encoding")
-  }
-
-  inputs.refuse_unknown(body.bytes.utf8_lossy(), field_names, "it isn't a field of this form")
-
-  http.json_of(201, file(reading_in(unread.read())))
+  form = inputs.read_form(unread, request, body)
+  http.json_of(201, file(reading_in(form)))
 }
 
 // A browser sends Origin with every POST, and a very old one usually sends Referer. The library's
@@ -69,17 +59,6 @@ fn is_from_web_page(request: Request) -> Bool {
   request.header_bytes("origin") is not none
     or request.header_bytes("referer") is not none
     or request.header_bytes("sec-fetch-site") is not none
-}
-
-// The labels that the library reads as a URL-encoded form.
-const form_labels: [Str] = ["application/x-www-form-urlencoded", "text/plain", ""]
-
-fn is_url_encoded(request: Request) -> Bool {
-  // These fail for a header that isn't UTF-8, or a label that's sent twice.
-  label = (request.media_type() catch _ { return false }) else ""
-  encodings = (request.header("content-encoding") catch _ { return false }) else ""
-  form_labels.has(label)
-    and encodings.split(',').all(name => name.trim().lower_ascii() is "" | "identity")
 }
 
 fn reading_in(form: ReadingForm) -> Reading {

@@ -1,24 +1,22 @@
 // The HTTP routes through which conservators see the history. None of them changes anything.
-import error
-import format
 import json { Json }
 import server/http { Anyone, Later, Request }
 import server/store
 import server/verbs { Verbs }
 import ./cursors
-import ./inputs
+import ./inputs { bad_field }
 import ./readings { Artwork, Humidity }
 import ./report { HoldMinutes, Question }
 import ./state { database, Arrival, ArtworkRow, ReadingKey, State }
 
 pub fn add_routes(edit router: http.Router<()>) {
   router.read("GET /artworks", (_: Anyone, request: Request, unread: Later<PageQuery>) => {
-    query = read_strictly(unread, request)
+    query = inputs.read_query(unread, request)
     database.read(request, state => list_artworks(state, query))
   })
 
   router.read("GET /readings", (_: Anyone, request: Request, unread: Later<ReadingsQuery>) => {
-    query = read_strictly(unread, request)
+    query = inputs.read_query(unread, request)
     database.read(request, state => {
       check_identifier(query.artwork, state.artworks)
       list_readings(state, query)
@@ -26,28 +24,20 @@ pub fn add_routes(edit router: http.Router<()>) {
   })
 
   router.read("GET /set-aside", (_: Anyone, request: Request, unread: Later<PageQuery>) => {
-    query = read_strictly(unread, request)
+    query = inputs.read_query(unread, request)
     database.read(request, state => list_set_aside(state, query))
   })
 
   // With the usual 250 ms of CPU time, a long report would wait behind all of the filing.
   router.with(http.Options { cpu: 30s }, group => {
     group.read("GET /report", (_: Anyone, request: Request, unread: Later<ReportQuery>) => {
-      question = question_in(read_strictly(unread, request))
+      question = question_in(inputs.read_query(unread, request))
       database.read(request, state => {
         check_identifier(question.artwork, state.artworks)
         report.answer(state, question)
       })
     })
   })
-}
-
-// The library ignores a parameter that isn't one of the query's fields, so a misspelled filter
-// would filter nothing. The names are checked first, since one may be why a field is missing.
-fn read_strictly<Q: http.Query + Owned + http.Input>(query: Later<Q>, request: Request) -> Q {
-  fields = format.names_of<Q, http.InQuery>() catch _ { panic("a query is a plain record") }
-  inputs.refuse_unknown(inputs.query_of(request), fields, "it isn't a parameter of this listing")
-  query.read()
 }
 
 type PageSize = Int where 1 <= it <= 1000
@@ -94,7 +84,7 @@ data ReadingsPage is Json { artwork: Text, readings: List<ShownReading>, next: T
 // may have one from a version that allowed it, and that history can still be read.
 fn check_identifier(identifier: Str, artworks: store.Table<Text, ArtworkRow, store.OnDisk>) {
   if Artwork.of(identifier) is none and not artworks.has(identifier) {
-    fail error.with_field(error.bad_request("it isn't a clear identifier"), "artwork")
+    fail bad_field("artwork", "it isn't a clear identifier")
   }
 }
 
@@ -191,25 +181,18 @@ data ReportQuery is http.Query {
 
 fn question_in(query: ReportQuery) -> Question {
   if not (0s < query.before - query.from <= max_period) {
-    fail error.with_field(
-      error.bad_request("it must be after `from`, by 366 days at most"),
-      "before",
-    )
+    fail bad_field("before", "it must be after `from`, by 366 days at most")
   }
 
   low = read_limit(query.low, "low")
   high = read_limit(query.high, "high")
-  if high < low {
-    fail error.with_field(error.bad_request("it's below `low`"), "high")
-  }
+  if high < low { fail bad_field("high", "it's below `low`") }
 
   hold = query.hold else 30
   Question { artwork: query.artwork, from: query.from, before: query.before, low, high, hold }
 }
 
 fn read_limit(text: Str, field: Str) -> Humidity {
-  readings.parse_limit(text) else fail error.with_field(
-    error.bad_request("it must be a plain decimal from 0 to 100, with two places at most"),
-    field,
-  )
+  readings.parse_limit(text)
+    else fail bad_field(field, "it must be a plain decimal from 0 to 100, with two places at most")
 }

@@ -1,3 +1,4 @@
+import error
 import ./readings { Percent, Reading }
 import ./state { Arrival, SetAside }
 import ./stored { minute, sent, state_with }

@@ -1,4 +1,4 @@
-// The HTTP routes through which conservators see the history. None of them changes anything.
+// The listings through which conservators see the history. None of them changes anything.
 import json { Json }
 import server/http { Anyone, Later, Request }
 import server/store
@@ -6,7 +6,6 @@ import server/verbs { Verbs }
 import ./cursors
 import ./inputs { bad_field }
 import ./readings { Artwork, Humidity }
-import ./report { HoldMinutes, Question }
 import ./state { database, Arrival, ArtworkRow, ReadingKey, State }
 
 pub fn add_routes(edit router: http.Router<()>) {
@@ -26,17 +25,6 @@ pub fn add_routes(edit router: http.Router<()>) {
   router.read("GET /set-aside", (_: Anyone, request: Request, unread: Later<PageQuery>) => {
     query = inputs.read_query(unread, request)
     database.read(request, state => list_set_aside(state, query))
-  })
-
-  // With the usual 250 ms of CPU time, a long report would wait behind all of the filing.
-  router.with(http.Options { cpu: 30s }, group => {
-    group.read("GET /report", (_: Anyone, request: Request, unread: Later<ReportQuery>) => {
-      question = question_in(inputs.read_query(unread, request))
-      database.read(request, state => {
-        check_identifier(question.artwork, state.artworks)
-        report.answer(state, question)
-      })
-    })
   })
 }
 
@@ -82,7 +70,7 @@ data ReadingsPage is Json { artwork: Text, readings: List<ShownReading>, next: T
 
 // An unclear identifier is refused, since an empty history would hide the mistake. But stored data
 // may have one from a version that allowed it, and that history can still be read.
-fn check_identifier(identifier: Str, artworks: store.Table<Text, ArtworkRow, store.OnDisk>) {
+pub fn check_identifier(identifier: Str, artworks: store.Table<Text, ArtworkRow, store.OnDisk>) {
   if Artwork.of(identifier) is none and not artworks.has(identifier) {
     fail bad_field("artwork", "it isn't a clear identifier")
   }
@@ -163,36 +151,4 @@ fn list_set_aside(state: State, query: PageQuery) -> SetAsidePage {
   })
 
   SetAsidePage { messages: page.items, next: cursors.next_of(listing, page.next) }
-}
-
-// ## The report
-
-const max_period = 24h * 366
-
-// The limits are text, since the library would read `4.5e1` or `.5` as a number.
-data ReportQuery is http.Query {
-  artwork: Text,
-  from: Moment,
-  before: Moment,
-  low: Text,
-  high: Text,
-  hold: HoldMinutes?,
-}
-
-fn question_in(query: ReportQuery) -> Question {
-  if not (0s < query.before - query.from <= max_period) {
-    fail bad_field("before", "it must be after `from`, by 366 days at most")
-  }
-
-  low = read_limit(query.low, "low")
-  high = read_limit(query.high, "high")
-  if high < low { fail bad_field("high", "it's below `low`") }
-
-  hold = query.hold else 30
-  Question { artwork: query.artwork, from: query.from, before: query.before, low, high, hold }
-}
-
-fn read_limit(text: Str, field: Str) -> Humidity {
-  readings.parse_limit(text)
-    else fail bad_field(field, "it must be a plain decimal from 0 to 100, with two places at most")
 }

@@ -13,6 +13,7 @@ import server/saved_state_disk
 import ./by_hand
 import ./collector
 import ./history
+import ./report_route
 import ./state { database }
 
 // Nothing is stored but the batches that the collector's claims are about, and forms' readings.
@@ -55,6 +56,7 @@ fn serve_sensors(address: net.Address) {
 
 fn add_routes(edit router: http.Router<()>) {
   history.add_routes(edit router)
+  report_route.add_route(edit router)
   by_hand.add_route(edit router)
 }
 

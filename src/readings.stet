@@ -214,7 +214,7 @@ pub fn parse_humidity(text: Str) -> Humidity {
 
 // One end of a safe range. It's written like a humidity, but has two places at most, since rounding
 // would move the range.
-pub fn parse_limit(text: Str) -> Humidity? {
+pub fn parse_range_end(text: Str) -> Humidity? {
   if text.cut('.').1 is some(fraction) and fraction.size > 2 { return none }
   parse_humidity(text) catch _ { return none }
 }

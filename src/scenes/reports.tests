@@ -96,13 +96,13 @@ test "two probes with one host name are one sensor, so one can hide what the oth
 }
 
 test "a report names a parameter that's missing, bad or unknown" {
-  bad_limits = ["", "45.001", "45.000", "100.01", "-1", "%2B45", "4.5e1", ".5", "45.", "45%25"]
+  bad_ends = ["", "45.001", "45.000", "100.01", "-1", "%2B45", "4.5e1", ".5", "45.", "45%25"]
   refused: List<(Str, List<Str>)> = [
     ("artwork", ["", "vase%20"]),
     ("from", ["", "monday", "2027-01-04"]),
     ("before", ["", "2027-01-04T10:00:00Z", "2027-01-04T09:00:00Z", "2028-01-05T10:00:01Z"]),
-    ("low", bad_limits),
-    ("high", bad_limits[..] + ["44.99"]),
+    ("low", bad_ends),
+    ("high", bad_ends[..] + ["44.99"]),
     ("hold", ["0", "2881", "-1", "1.5", "30m"]),
     ("limit", ["5"]),
   ]

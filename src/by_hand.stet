@@ -103,12 +103,6 @@ fn file(reading: Reading) -> Receipt {
     fail if e.status >= 500 { e } else { error.other("couldn't save a form's reading: {e}") }
   }
 
-  shown = ShownReading {
-    taken_at: reading.taken_at,
-    humidity: reading.humidity,
-    sensor: reading.sensor,
-    received_at: arrival.at,
-  }
-
+  shown = ShownReading(reading.taken_at, arrival, state.row_of(reading))
   Receipt { artwork: reading.artwork, reading: Flat(shown) }
 }

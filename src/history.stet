@@ -6,7 +6,7 @@ import server/verbs { Verbs }
 import ./cursors
 import ./inputs { bad_field }
 import ./readings { Artwork, Humidity }
-import ./state { database, Arrival, ArtworkRow, ReadingKey, State }
+import ./state { database, Arrival, ArtworkRow, ReadingKey, ReadingRow, State }
 
 pub fn add_routes(edit router: http.Router<()>) {
   router.read("GET /artworks", (_: Anyone, request: Request, unread: Later<PageQuery>) => {
@@ -68,6 +68,10 @@ data ReadingsQuery is http.Query {
 pub data ShownReading { taken_at: Moment, humidity: Humidity, sensor: Text?, received_at: Moment }
 data ReadingsPage is Json { artwork: Text, readings: List<ShownReading>, next: Text? }
 
+pub fn ShownReading.new(taken_at: Moment, arrival: Arrival, row: ReadingRow) -> ShownReading {
+  ShownReading { taken_at, humidity: row.humidity, sensor: row.sensor, received_at: arrival.at }
+}
+
 // An unclear identifier is refused, since an empty history would hide the mistake. But stored data
 // may have one from a version that allowed it, and that history can still be read.
 pub fn check_identifier(identifier: Str, artworks: store.Table<Text, ArtworkRow, store.OnDisk>) {
@@ -92,7 +96,7 @@ fn list_readings(state: State, query: ReadingsQuery) -> ReadingsPage {
   listing = "readings of {artwork}"
   place = cursors.place_of(listing, query.cursor)
   page = rows.reversed().page(place, query.limit, ((_, taken_at, arrival), row) => {
-    ShownReading { taken_at, humidity: row.humidity, sensor: row.sensor, received_at: arrival.at }
+    ShownReading(taken_at, arrival, row)
   })
 
   ReadingsPage {

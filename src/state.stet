@@ -16,6 +16,10 @@ pub type ReadingKey = (Text, Moment, Arrival)
 pub data ReadingRow { humidity: Humidity, sensor: Text? }
 pub data ArtworkRow { reading_count: Int }
 
+pub fn row_of(reading: Reading) -> ReadingRow {
+  ReadingRow { humidity: reading.humidity, sensor: reading.sensor }
+}
+
 // `sender` is the address that the message came from.
 pub data SetAside { reason: Reason, bytes: List<u8>, sender: Text? }
 
@@ -179,7 +183,7 @@ fn State.file(edit self, arrival: Arrival, reading: Reading) {
 
   key: ReadingKey = (reading.artwork, reading.taken_at, arrival)
   if @readings.has(key) { return }
-  @readings.insert(key, ReadingRow { humidity: reading.humidity, sensor: reading.sensor })
+  @readings.insert(key, row_of(reading))
 
   earlier_count = @artworks.get(reading.artwork)?.reading_count else 0
   @artworks.put(reading.artwork, ArtworkRow { reading_count: earlier_count + 1 })

@@ -96,8 +96,8 @@ fn file(reading: Reading) -> Receipt {
   // It saves that reading and nothing else, so a form is never set aside.
   claim before try_to_save(batch) { batch is [(_, :filed(saved))] and saved == reading }
 
-  // Each form counts as a connection with one message, so one that's sent twice is filed twice.
-  arrival = Arrival { at: Clock.now(), connection: Random.below(Int.max_value()), number: 1 }
+  // Each form is a source of its own, so one that's sent twice is filed twice.
+  arrival = Arrival { at: Clock.now(), source: state.new_source(), number: 1 }
   try_to_save([(arrival, :filed(reading))]) catch e {
     // The store has some 4xx failures, which would put the blame on the form.
     fail if e.status >= 500 { e } else { error.other("couldn't save a form's reading: {e}") }

@@ -27,11 +27,11 @@ pub const options: listener.Options = listener.Options {
 }
 
 // `saved_count` is how many of the connection's messages have been saved.
-type Sender { address: Text?, connection: Int, saved_count: Size = 0 }
+type Sender { address: Text?, source: Int, saved_count: Size = 0 }
 
 // The arrival of a message that has `place` others before it in its batch.
 fn Sender.arrival(self, place: Size) -> Arrival {
-  Arrival { at: Clock.now(), connection: @connection, number: @saved_count + place + 1 }
+  Arrival { at: Clock.now(), source: @source, number: @saved_count + place + 1 }
 }
 
 pub fn handle_connection(edit connection: listener.Connection) {
@@ -40,21 +40,21 @@ pub fn handle_connection(edit connection: listener.Connection) {
 
   // **The same, however it's cut.** What's saved is always the outcomes of the stream's next
   // frames, so none is skipped or repeated. The exception is the part of one that was cut off.
-  claim before Sender.save(sender, batch, source) {
+  claim before Sender.save(sender, batch, current) {
     if is_new {
-      sender.is_next(batch, source.received)
+      sender.is_next(batch, current.received)
         or (listener.Connection.fill_buffer failed _ and is_cut_off(batch))
     }
   }
 
   // **None is held back.** It only waits for a frame once all the earlier ones are saved.
-  claim before wait_for_more(source, sender) {
-    if is_new { frame_after(source.received, sender.saved_count) is none }
+  claim before wait_for_more(current, sender) {
+    if is_new { frame_after(current.received, sender.saved_count) is none }
   }
 
   // **Web pages.** Nothing in a web request is filed, whatever its method, headers and body are.
-  claim before Sender.save(_, batch, source) {
-    if is_new and is_web_request(source.received) { files_nothing(batch) }
+  claim before Sender.save(_, batch, current) {
+    if is_new and is_web_request(current.received) { files_nothing(batch) }
   }
 
   // **Later messages.** It only ends after a bad length or a first message that begins with a
@@ -73,7 +73,7 @@ pub fn handle_connection(edit connection: listener.Connection) {
 
   var sender = Sender {
     address: connection.address().map(address => "{address}"),
-    connection: Random.below(Int.max_value()),
+    source: state.new_source(),
   }
 
   loop {
@@ -109,7 +109,7 @@ spec fn Sender.is_in_step(self, connection: listener.Connection) -> Bool {
 // Whether `batch` is the outcomes of the frames after those that were saved, each with its number.
 spec fn Sender.is_next(self, batch: Batch, stream: [u8]) -> Bool {
   every place in 0..batch.size {
-    batch[place].0.connection == @connection
+    batch[place].0.source == @source
       and batch[place].0.number == @saved_count + place + 1
       and frame_after(stream, @saved_count + place) is some(frame)
       and batch[place].1 == judge(frame, @address)
@@ -207,8 +207,8 @@ fn discard(edit connection: listener.Connection, size: Size) {
 
 // A sensor can't be asked to send again, so this keeps trying, and meanwhile TCP holds its later
 // messages back. A try that failed may have been saved, but an arrival is only recorded once.
-// `_source` is only for `handle_connection`'s claim, which compares the batch with its bytes.
-fn Sender.save(edit self, batch: Batch, _source: listener.Connection) {
+// `_connection` is only for `handle_connection`'s claim, which compares the batch with its bytes.
+fn Sender.save(edit self, batch: Batch, _connection: listener.Connection) {
   claim before try_to_save(tried) { tried == batch }
   claim if succeeds { try_to_save(batch) returned _ }
   claim if succeeds {

@@ -69,7 +69,7 @@ test "what was set aside is listed latest first, with its reason" {
   var state = State.new()
   for number, bytes in [copy "early".bytes, ['a', 0xff]] {
     message = SetAside { reason: :bad_header, bytes, sender: "10.0.0.4" }
-    state.record(Arrival { at: minute(number), connection: 1, number }, :set_aside(message))
+    state.record(Arrival { at: minute(number), source: 1, number }, :set_aside(message))
   }
 
   page = list_set_aside(state, PageQuery {})
@@ -87,7 +87,7 @@ test "the artworks and the set-aside messages have further pages too" {
   var state = state_with([sent(41, minute(1), artwork: "icon"), sent(42, minute(1))])
   for number, bytes in ["early", "late"] {
     message = SetAside { reason: :bad_header, bytes: bytes.bytes, sender: none }
-    state.record(Arrival { at: minute(number), connection: 2, number }, :set_aside(message))
+    state.record(Arrival { at: minute(number), source: 2, number }, :set_aside(message))
   }
 
   after_icon = list_artworks(state, PageQuery { limit: 1 }).next else panic("there's a vase")
@@ -217,7 +217,7 @@ fn full_state() -> State {
   var state = state_with(filed)
   for number in 0..10 {
     message = SetAside { reason: :bad_header, bytes: "{number}".bytes, sender: none }
-    state.record(Arrival { at: minute(number / 2), connection: 2, number }, :set_aside(message))
+    state.record(Arrival { at: minute(number / 2), source: 2, number }, :set_aside(message))
   }
 
   state

@@ -6,10 +6,13 @@ import server/store
 import ./readings { Artwork, Humidity, Reading }
 import ./reasons { Reason }
 
-// Tells one message from every other, even if they have the same bytes. `connection` is a random
-// id, and `number` counts that connection's messages.
-pub data Arrival { at: Moment, connection: Int, number: Int }
+// Tells each message or form from every other, even if they have the same bytes. `source` is the id
+// of the connection or the form that brought it, and `number` counts what that has brought, from 1.
+pub data Arrival { at: Moment, source: Int, number: Int }
 pub Arrival is Ordered
+pub Arrival is store.Row { source as "connection" }  // That's its name in the stored data.
+
+pub fn new_source() -> Int { Random.below(Int.max_value()) }
 
 // An artwork's readings sort by the sensor's timestamp, and then by the server's clock.
 pub type ReadingKey = (Text, Moment, Arrival)

@@ -1,4 +1,4 @@
-const arrival = Arrival { at: Moment.epoch(), connection: 7, number: 1 }
+const arrival = Arrival { at: Moment.epoch(), source: 7, number: 1 }
 const reading = Reading { artwork: "vase", humidity: 45, taken_at: Moment.epoch(), sensor: none }
 const junk = SetAside { reason: :bad_header, bytes: [1], sender: none }
 const junk_arrival = Arrival { ..arrival, number: 0 }

@@ -17,7 +17,7 @@ pub fn sent(
 pub fn state_with(filed: [Reading]) -> State {
   var state = State.new()
   for number, reading in filed {
-    state.record(Arrival { at: minute(60), connection: 1, number }, :filed(reading))
+    state.record(Arrival { at: minute(60), source: 1, number }, :filed(reading))
   }
 
   state

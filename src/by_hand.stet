@@ -7,7 +7,8 @@ import server/verbs { Verbs }
 import ./history { ShownReading }
 import ./inputs { bad_field }
 import ./readings { Artwork, Reading }
-import ./state { try_to_save, Arrival }
+import ./saving
+import ./state { Arrival }
 import ./syslog
 
 // A message's host name has no space in it, so no sensor can have this one.
@@ -28,7 +29,7 @@ fn enter(
   unread: Later<ReadingForm>,
 ) -> Response {
   // **Web pages.** Nothing is saved unless the request was found not to be a browser's.
-  claim before try_to_save(_) { is_from_web_page(request) returned false }
+  claim before saving.try_to_save(_) { is_from_web_page(request) returned false }
 
   // **The form's own reading** is what's filed, once.
   claim before file(filed) {
@@ -39,13 +40,13 @@ fn enter(
     any Later<ReadingForm>.read(_) returned sent { sent == given }
   }
 
-  claim try_to_save.calls.size <= 1
+  claim saving.try_to_save.calls.size <= 1
 
   // **Saved before 201.** It only succeeds once the save has.
-  claim if succeeds { result.status == 201 and try_to_save returned _ }
+  claim if succeeds { result.status == 201 and saving.try_to_save returned _ }
 
   // **A refusal changes nothing.** Once a save has been tried, any failure is the server's.
-  claim if fails e { e.status >= 500 or try_to_save never called }
+  claim if fails e { e.status >= 500 or saving.try_to_save never called }
 
   if is_from_web_page(request) { fail error.forbidden("a web page can't file a reading") }
   form = inputs.read_form(unread, request, body)
@@ -94,11 +95,11 @@ fn reading_in(form: ReadingForm) -> Reading {
 
 fn file(reading: Reading) -> Receipt {
   // It saves that reading and nothing else, so a form is never set aside.
-  claim before try_to_save(batch) { batch is [(_, :filed(saved))] and saved == reading }
+  claim before saving.try_to_save(batch) { batch is [(_, :filed(saved))] and saved == reading }
 
   // Each form is a source of its own, so one that's sent twice is filed twice.
   arrival = Arrival { at: Clock.now(), source: state.new_source(), number: 1 }
-  try_to_save([(arrival, :filed(reading))]) catch e {
+  saving.try_once([(arrival, :filed(reading))]) catch e {
     // The store has some 4xx failures, which would put the blame on the form.
     fail if e.status >= 500 { e } else { error.other("couldn't save a form's reading: {e}") }
   }

@@ -1,12 +1,10 @@
 // Handles one sensor's connection. Syslog has no replies, so nothing is ever sent on it.
-import backoff
-import error
 import net
-import tasks
 import server/listener
 import ./frames
 import ./outcomes { judge, set_aside }
-import ./state { try_to_save, Arrival, Batch }
+import ./saving
+import ./state { Arrival, Batch }
 import ./streams { frame_after, is_in_gap, is_last, is_web_request }
 
 const max_batch_size = 1000
@@ -205,45 +203,15 @@ fn discard(edit connection: listener.Connection, size: Size) {
   }
 }
 
-// A sensor can't be asked to send again, so this keeps trying, and meanwhile TCP holds its later
-// messages back. A try that failed may have been saved, but an arrival is only recorded once.
-// `_connection` is only for `handle_connection`'s claim, which compares the batch with its bytes.
+// While this waits, TCP holds the sensor's later messages back. `_connection` is only for
+// `handle_connection`'s claims, which compare the batch with its bytes.
 fn Sender.save(edit self, batch: Batch, _connection: listener.Connection) {
-  claim before try_to_save(tried) { tried == batch }
-  claim if succeeds { try_to_save(batch) returned _ }
+  claim before saving.try_to_save(tried) { tried == batch }
+  claim if succeeds { saving.try_to_save(batch) returned _ }
   claim if succeeds {
     self == Sender { ..old self, saved_count: old @saved_count + batch.size }
   }
 
-  var retries = backoff.Backoff.new(max_attempts: Int.max_value(), max_delay: 30s)
-  loop {
-    try_in_own_task(batch) catch e {
-      Log.line("couldn't save a batch of {batch.size}: {e}")
-      if retries.wait() { continue }
-      Log.line("the server is stopping, so that batch of {batch.size} may be lost")
-      fail listener.EndReason.aborted
-    }
-
-    @saved_count += batch.size
-    return
-  }
-}
-
-// If a save can't read the rows that it needs, or runs out of time in a read, the store stops its
-// task. That mustn't be the connection's.
-fn try_in_own_task(batch: Batch) {
-  claim before try_to_save(tried) { tried == batch }
-  claim if succeeds { try_to_save(batch) returned _ }
-
-  // A canceled task can't start another, and `try_to_save` has its own time limit.
-  tasks.uncanceled(
-    forever,
-    () => tasks.isolated(() => try_to_save(batch)),
-  ) catch tasks.StopReport(stop) {
-    if stop.code is some(code) and code == tasks.damaged_row_code {
-      fail error.other("the stored history can't be read, or is damaged")
-    }
-
-    fail error.other("it was stopped, with {stop.code else stop.text()}")
-  }
+  saving.keep_trying(batch) catch saving.Stopping(_) { fail listener.EndReason.aborted }
+  @saved_count += batch.size
 }

@@ -14,25 +14,28 @@ import ./by_hand
 import ./collector
 import ./history
 import ./report_route
+import ./saving
 import ./state { database }
 
 // Nothing is stored but the batches that the collector's claims are about, and forms' readings.
 claim never uses state.State.record except [state.State.record_all]
-claim never uses state.State.record_all except [state.try_to_save]
-claim never uses saved_state.Database.change except [state.try_to_save]
+claim never uses state.State.record_all except [saving.try_to_save]
+claim never uses saved_state.Database.change except [saving.try_to_save]
 claim never uses saved_state.Database.write
-claim never uses state.try_to_save except [collector.try_in_own_task, by_hand.file]
-claim never uses collector.try_in_own_task except [collector.Sender.save]
+claim never uses saving.try_to_save except [saving.try_once, saving.try_in_own_task]
+claim never uses saving.try_once except [by_hand.file]
+claim never uses saving.try_in_own_task except [saving.keep_trying]
+claim never uses saving.keep_trying except [collector.Sender.save]
 
 // A route answers 201 only after a save has succeeded, and gives a 4xx only if it hasn't tried one.
 claim before http.route_answers(_, _, answer) inside http.run_route {
   match answer {
     :passed(reply) => if reply.status == 201 {
-      state.try_to_save returned _
+      saving.try_to_save returned _
     } else {
-      state.try_to_save never called
+      saving.try_to_save never called
     }
-    :refused(e) => e.status >= 500 or state.try_to_save never called
+    :refused(e) => e.status >= 500 or saving.try_to_save never called
   }
 }
 

@@ -1,6 +1,4 @@
 // The stored data, and the rules that every change to it has to follow.
-import tasks
-import server/rules
 import server/saved_state
 import server/store
 import ./readings { Artwork, Humidity, Reading }
@@ -74,18 +72,6 @@ pub spec fn State.has_right_counts(self) -> Bool {
 }
 
 pub proof fn counts_start_right() { claim State.new().has_right_counts() }
-
-// Returns once the batch is on disk. A shutdown that has run out of time cancels the caller, and
-// what that holds still gets this try.
-pub fn try_to_save(batch: Batch) {
-  claim before State.record_all(_, recorded) { recorded == batch }
-  claim if succeeds { State.record_all called }
-
-  tasks.uncanceled(
-    10s,
-    () => database.change(rules.no_caller(), (state, _) => state.record_all(batch)),
-  )
-}
 
 pub fn State.record_all(edit self, batch: Batch) {
   // **Never both or neither.** Each message is stored as its outcome says, and nothing else is.

@@ -80,6 +80,23 @@ test "a shutdown waits for the rest of a message, and sets it aside if that neve
   })
 }
 
+test "a shutdown that runs out of time still lets a form's save finish" {
+  with_server(() => {
+    set_disk_fault(:slow(9s))
+    (reply, _) = tasks.all(
+      () => enter(good_form),
+      () => {
+        wait(500ms)
+        send_sigterm()
+      },
+    )
+
+    set_disk_fault(:ok)
+    start([])
+    expect reply.status() == 201 and humidities("vase") == ["48.50"]
+  })
+}
+
 test "a shutdown that can't save says so" {
   with_server(() => {
     connect("sensor")

@@ -14,15 +14,25 @@ pub const options: listener.Options = listener.Options {
   // room for one that reports once a day.
   idle_timeout: 48h,
   read_timeout: 5m,
+  // The listener keeps the last 0.6 s for itself, so a backlog has about 7 seconds to be saved.
   shutdown_timeout: 8s,
   // By default, a busy listener turns away those that have waited, and a sensor would never know.
   accept_queue_timeout: forever,
+  // These two only decide how many connections there's room for. A connection opens no file besides
+  // its socket. The listener leaves a quarter of the process's files for other uses, and more for
+  // HTTP, which README.md rounds up to two files for each sensor.
   files_per_connection: 0,
+  // This allows for the largest message and a full batch. Connections get half of the process's
+  // memory, so each sensor needs 1 MiB of that.
   memory_per_connection: 512 << 10,
   // Without this, the listener drops first bytes that look like HTTP, TLS or STUN, depending on how
   // they're split. `frames.ends_connection` keeps web pages out instead.
   http: true,
 }
+
+// The listener calls this when it turns a connection away or one ends badly, so that a server can
+// send a last message. Syslog has none to send.
+pub fn on_end(_socket: net.Conn, _reason: listener.EndReason) {}
 
 // `saved_count` is how many of the connection's messages have been saved.
 type Sender { address: Text?, source: Int, saved_count: Size = 0 }
@@ -167,8 +177,6 @@ fn Sender.next_batch(self, connection: listener.Connection) -> (Batch, Size?) {
   proof streams.next_frame(stream, @saved_count + batch.size, start + size)
   (batch, size)
 }
-
-pub fn on_end(_socket: net.Conn, _reason: listener.EndReason) {}
 
 // If the connection ends first, the part of a message that came is set aside.
 fn wait_for_more(edit connection: listener.Connection, edit sender: Sender) {

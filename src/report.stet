@@ -8,7 +8,7 @@ import ./readings { Humidity, Percent }
 import ./runs { Run, Runs }
 import ./state { ReadingKey, State }
 import ./swings { Swings }
-import ./timeline { Period, Reader, Stretch }
+import ./timeline { Held, Period, Reader, Stretch }
 
 pub type HoldMinutes = Int where 1 <= it <= 2880
 
@@ -141,27 +141,15 @@ pub fn answer(state: State, question: Question) -> Report {
   claim if is_ordered { question.is_answered(state, period, result.figures.value) }
   claim if is_ordered { question.has_days(state, result.days, question.before) }
 
-  safe = SafeRange { low: question.low, high: question.high }
-  var whole = Tally {}, days = List<Day>(), from = question.from
-  var out_of_range = Runs(), unknown = Runs(), changes = Swings()
   var reader = Reader(question.artwork, question.from, 1m * question.hold)
+  var findings = Findings {}, from = question.from
   while from < question.before {
-    invariant whole.spans(Period { from: question.from, before: from })
+    invariant findings.whole.spans(Period { from: question.from, before: from })
     invariant if is_ordered { reader.is_ready(state, from) }
-    invariant if is_ordered {
-      question.is_tallied(state, Period { from: question.from, before: from }, whole)
-    }
-
-    invariant if is_ordered { question.has_days(state, days, from) }
+    invariant if is_ordered { findings.are_right(question, state, from) }
 
     day = Period { from, before: min(from + 24h, question.before) }
     reader.move_to(state, day)
-    for held in reader.used {
-      // A reading that still holds from the day before was added then.
-      if held.taken_at >= from or days.is_empty() { changes.add(held) }
-    }
-
-    var today = Tally {}
     stretches = timeline.stretches(reader.used, day)
     prove if is_ordered {
       every stretch in stretches { question.describes(state, stretch) }
@@ -169,51 +157,102 @@ pub fn answer(state: State, question: Question) -> Report {
       stretches_describe(question, state, reader.used, day, stretches)
     }
 
-    for at, stretch in stretches {
-      invariant whole.spans(Period { from: question.from, before: reached(stretches, at, day) })
-      invariant if is_ordered {
-        question.is_tallied(
-          state,
-          Period { from: question.from, before: reached(stretches, at, day) },
-          whole,
-        )
-      }
-
-      invariant if is_ordered {
-        question.is_tallied(state, Period { from, before: reached(stretches, at, day) }, today)
-      }
-
-      spec earlier_today = today
-      spec earlier = whole
-      today.add(stretch, safe)
-      whole.add(stretch, safe)
-      proof tally_goes_on(question, state, from, stretch, earlier_today, today)
-      proof tally_goes_on(question, state, question.from, stretch, earlier, whole)
-      match safe.judge(stretch) {
-        :in_range => {}
-        :out_of_range => out_of_range.add(stretch)
-        :unknown => unknown.add(stretch)
-      }
-    }
-
-    days.push(Day { from, figures: Flat(today.figures()) })
+    findings.add_swings(reader.used, day)
+    findings.add_day(question, day, stretches, state)
     from = day.before
   }
 
   proof uncounted_never_happens(question, state, period)
-  totals = whole.figures()
-  (spell_count, spells) = out_of_range.finish()
-  (gap_count, gaps) = unknown.finish()
+  findings.finish(question)
+}
+
+// What has been found in the days that were read so far.
+type Findings {
+  whole: Tally = Tally {},
+  days: List<Day> = [],
+  spells: Runs = Runs(),
+  gaps: Runs = Runs(),
+  swings: Swings = Swings(),
+}
+
+// Call this before the day is added.
+fn Findings.add_swings(edit self, used: [Held], day: Period) {
+  for held in used {
+    // A reading that still holds from the day before was added then.
+    if held.taken_at >= day.from or @days.is_empty() { @swings.add(held) }
+  }
+}
+
+// Tallies the next day's stretches. `_state` is only for the claims, which compare the tallies with
+// the stored readings.
+fn Findings.add_day(
+  edit self,
+  question: Question,
+  day: Period,
+  stretches: [Stretch],
+  _state: State,
+) {
+  proved require question.from <= day.from < question.before
+  proved require day.before == min(day.from + 24h, question.before)
+  proved require timeline.fills(stretches, day)
+  proved require @whole.spans(Period { from: question.from, before: day.from })
+
+  spec were_right = (old self).are_right(question, _state, day.from)
+    and every stretch in stretches { question.describes(_state, stretch) }
+
+  claim @whole.spans(Period { from: question.from, before: day.before })
+  claim if were_right { @are_right(question, _state, day.before) }
+
+  safe = SafeRange { low: question.low, high: question.high }
+  var today = Tally {}
+  for at, stretch in stretches {
+    invariant @whole.spans(Period { from: question.from, before: reached(stretches, at, day) })
+    invariant if were_right {
+      question.is_tallied(
+        _state,
+        Period { from: question.from, before: reached(stretches, at, day) },
+        @whole,
+      )
+    }
+
+    invariant if were_right {
+      question.is_tallied(
+        _state,
+        Period { from: day.from, before: reached(stretches, at, day) },
+        today,
+      )
+    }
+
+    spec earlier_today = today
+    spec earlier = @whole
+    today.add(stretch, safe)
+    @whole.add(stretch, safe)
+    proof tally_goes_on(question, _state, day.from, stretch, earlier_today, today)
+    proof tally_goes_on(question, _state, question.from, stretch, earlier, @whole)
+    match safe.judge(stretch) {
+      :in_range => {}
+      :out_of_range => @spells.add(stretch)
+      :unknown => @gaps.add(stretch)
+    }
+  }
+
+  @days.push(Day { from: day.from, figures: Flat(today.figures()) })
+}
+
+fn Findings.finish(take self, question: Question) -> Report {
+  totals = @whole.figures()
+  (spell_count, spells) = @spells.finish()
+  (gap_count, gaps) = @gaps.finish()
   Report {
     question: Flat(question),
     verdict: totals.verdict(),
     figures: Flat(totals),
-    largest_swing: changes.largest,
+    largest_swing: @swings.largest,
     spell_count,
     spells,
     gap_count,
     gaps,
-    days,
+    days: @days,
   }
 }
 

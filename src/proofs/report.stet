@@ -13,6 +13,12 @@ spec fn Question.is_tallied(self, state: State, period: Period, tally: Tally) ->
     and @has_extremes(state, period, tally.extremes?.lowest, tally.extremes?.highest)
 }
 
+// Whether the whole tally and the days are right, from the period's start up to `end`.
+spec fn Findings.are_right(self, question: Question, state: State, end: Moment) -> Bool {
+  question.is_tallied(state, Period { from: question.from, before: end }, @whole)
+    and question.has_days(state, @days, end)
+}
+
 // Whether the stretch has the lowest and highest that hold, at each of its moments.
 spec fn Question.describes(self, state: State, stretch: Stretch) -> Bool {
   stretch.period.from < stretch.period.before
@@ -33,7 +39,7 @@ spec fn Question.describes(self, state: State, stretch: Stretch) -> Bool {
 proof fn stretches_describe(
   question: Question,
   state: State,
-  used: [timeline.Held],
+  used: [Held],
   day: Period,
   stretches: [Stretch],
 ) {

@@ -145,7 +145,7 @@ test "a swing goes by the readings' timestamps, even if one was taken before the
 
 // ## Against a slow model
 
-// The model follows the ticket's words, and calls none of the code that it checks.
+// The model follows README.md's account of a report, and calls none of the code that it checks.
 fn holding_at(filed: [Reading], question: Question, moment: Moment) -> List<Reading> {
   own = filed.filter(reading => reading.artwork == question.artwork)
   own.filter(reading => {

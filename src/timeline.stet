@@ -145,7 +145,7 @@ pub fn Reader.move_to(edit self, state: State, period: Period) {
 fn read_rows(state: State, artwork: Text, period: Period, hold: Duration) -> List<Held> {
   claim is_in_order(result)
   claim every held in result {
-    was_filed(state, artwork, held) and held.until == held.taken_at + hold
+    matches_a_row(state, artwork, held) and held.until == held.taken_at + hold
   }
 
   claim if keys_go_by_time(artwork) {
@@ -157,7 +157,7 @@ fn read_rows(state: State, artwork: Text, period: Period, hold: Duration) -> Lis
         and state.readings.row(key) is some(row)
         and key.0 == artwork
         and period.from <= key.1 < period.before {
-      has_reading(result, key.1, row)
+      includes_row(result, key.1, row)
     }
   }
 
@@ -166,7 +166,7 @@ fn read_rows(state: State, artwork: Text, period: Period, hold: Duration) -> Lis
   for row in rows.from((artwork, period.from)).before((artwork, period.before)) {
     invariant is_in_order(found)
     invariant every held in found {
-      was_filed(state, artwork, held) and held.until == held.taken_at + hold
+      matches_a_row(state, artwork, held) and held.until == held.taken_at + hold
     }
 
     invariant if keys_go_by_time(artwork) {
@@ -184,7 +184,7 @@ fn read_rows(state: State, artwork: Text, period: Period, hold: Duration) -> Lis
           and state.readings.row(key) is some(filed)
           and key.0 == artwork
           and period.from <= key.1 < period.before {
-        _rest.rows_left().get(key) is not none or has_reading(found, key.1, filed)
+        _rest.rows_left().get(key) is not none or includes_row(found, key.1, filed)
       }
     }
 

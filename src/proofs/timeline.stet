@@ -10,20 +10,22 @@ pub spec fn Reader.is_ready(self, state: State, from: Moment) -> Bool {
     and (every held in @used { @is_right(state, held) })
     and every key: ReadingKey {
       if state.readings.row(key) is some(row) and key.0 == @artwork and key.1 < @unread_from {
-        has_reading(@used, key.1, row)
+        includes_row(@used, key.1, row)
           or key.1.micros() + @hold.micros() <= from.micros()
           or is_replaced(state, @artwork, row.sensor, key.1, from.micros())
       }
     }
 }
 
-spec fn has_reading(all: [Held], taken_at: Moment, row: ReadingRow) -> Bool {
+// Whether one of `all` is the stored row with that timestamp.
+spec fn includes_row(all: [Held], taken_at: Moment, row: ReadingRow) -> Bool {
   any held in all {
     held.taken_at == taken_at and held.humidity == row.humidity and held.sensor == row.sensor
   }
 }
 
-spec fn was_filed(state: State, artwork: Text, held: Held) -> Bool {
+// Whether the artwork has a stored row with its timestamp, humidity and sensor.
+spec fn matches_a_row(state: State, artwork: Text, held: Held) -> Bool {
   any key: ReadingKey {
     state.readings.row(key) is some(row)
       and key.0 == artwork
@@ -35,7 +37,7 @@ spec fn was_filed(state: State, artwork: Text, held: Held) -> Bool {
 
 // Whether it's a reading that has been read, and ends where it should, going by the others.
 spec fn Reader.is_right(self, state: State, held: Held) -> Bool {
-  was_filed(state, @artwork, held)
+  matches_a_row(state, @artwork, held)
     and held.taken_at < @unread_from
     and held.until <= held.taken_at + @hold
     and not is_replaced(

@@ -30,6 +30,7 @@ pub fn first(input: [u8]) -> Frame? {
     frame.size <= input.size and input[..frame.size] == framed(frame.bytes)
   }
 
+  // streams.stet has what follows from this, such as that it doesn't matter where a stream is cut.
   claim result == leading_frame(input)
 
   head = input.first_items(max_length_digits)
@@ -93,13 +94,6 @@ spec fn length_digits(stream: [u8]) -> Int {
 // How a sensor sends a message.
 pub spec fn framed(message: [u8]) -> [u8] { signed_decimal(message.size) + [' '] + message }
 
-// **Split or packed.** Once there's a frame, nothing that arrives after it can change it.
-pub proof fn later_bytes_change_nothing(arrived: [u8], longer: [u8]) {
-  require arrived.is_prefix_of(longer)
-
-  claim if first(arrived) is some(frame) { first(longer) == some(frame) }
-}
-
 // Unless its length is bad, a frame's message begins straight after the stream's first space.
 pub proof fn message_follows_first_space(stream: [u8], space: Int) {
   require 0 <= space < stream.size - 1, stream[space] == ' '
@@ -111,16 +105,4 @@ pub proof fn message_follows_first_space(stream: [u8], space: Int) {
 
   spec digit_count = length_digits(stream)
   prove if digit_count > 0 { value_of_digits(stream[..digit_count], 10) > 0 }
-}
-
-// A message that has all arrived is found, whatever it holds and whatever follows it.
-pub proof fn message_reads_back(input: [u8], message: [u8], rest: [u8]) {
-  require 1 <= message.size <= 65_536, input == framed(message) + rest
-
-  claim first(input) is some(frame)
-    and frame.problem is none
-    and frame.bytes == message
-    and frame.size == framed(message).size
-
-  decimal_back(message.size)
 }

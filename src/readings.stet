@@ -57,20 +57,19 @@ pub fn of_message(message: Message) -> Reading {
   claim if fails reason { has_fault(message, reason) }
 
   // **The right artwork.** The message names the reading's artwork, and no other.
-  claim if succeeds { says_only(message, "artwork", result.artwork) }
+  claim if succeeds {
+    given(message.elements, "artwork") is [named] and named == result.artwork
+  }
+
   claim if succeeds {
     message.timestamp == some(result.taken_at) and message.host == result.sensor
   }
 
   // Its humidity is the number that the message gives, to the nearest hundredth.
   claim if succeeds {
-    every element in message.elements {
-      every parameter in element.parameters {
-        if element.id == chamber_id and parameter.name == "humidity" {
-          is_believable(parameter.value) and rounds_to(parameter.value, result.humidity)
-        }
-      }
-    }
+    given(message.elements, "humidity") is [number]
+      and is_believable(number)
+      and rounds_to(number, result.humidity)
   }
 
   element = chamber_element(message)
@@ -118,21 +117,6 @@ pub spec fn has_fault(message: Message, reason: Reason) -> Bool {
       humidities is [humidity] and number_in(humidity) is not none and not is_believable(humidity)
     :no_timestamp => message.timestamp is none
     else => false
-  }
-}
-
-// Whether the message's chamber elements give `name` this value, and never another.
-spec fn says_only(message: Message, name: Str, value: Str) -> Bool {
-  says_it = any element in message.elements {
-    element.id == chamber_id and any parameter in element.parameters {
-      parameter.name == name and parameter.value == value
-    }
-  }
-
-  says_it and every element in message.elements {
-    every parameter in element.parameters {
-      if element.id == chamber_id and parameter.name == name { parameter.value == value }
-    }
   }
 }
 

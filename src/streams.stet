@@ -57,6 +57,9 @@ pub proof fn cuts_change_nothing(arrived: [u8], whole: [u8], count: Int) {
   }
 
   claim if frame_after(arrived, count) is some(frame) { frame_after(whole, count) == some(frame) }
+  claim every start: Int {
+    if frame_at(arrived, start) is some(frame) { frame_at(whole, start) == some(frame) }
+  }
 
   if count > 0 { cuts_change_nothing(arrived, whole, count - 1) }
 }

@@ -18,6 +18,8 @@ pub fn read_value(input: [u8]) -> (List<u8>, Size) {
   claim if succeeds { 1 <= result.1 <= input.size and input[result.1 - 1] == '"' }
   claim if succeeds { bare(input[..result.1]) == bare(result.0) + ['"'] }
 
+  // **Escapes.** Whatever a value holds, and whatever comes after it, it's read back as the sensor
+  // meant it, and it ends at its own closing quote.
   claim every meant: List<u8> {
     if input.starts_with(escaped(meant) + ['"']) {
       succeeds and result.0 == meant and result.1 == escaped(meant).size + 1
@@ -56,18 +58,6 @@ pub fn read_value(input: [u8]) -> (List<u8>, Size) {
   }
 
   fail Reason.unclosed_value
-}
-
-// **Escapes.** Whatever a value holds, and whatever comes after it, it's read back as the sensor
-// meant it, and it ends at its own closing quote.
-pub proof fn value_reads_back(input: [u8], value: [u8], rest: [u8]) {
-  require input == escaped(value) + ['"'] + rest
-
-  claim read_value(input) returns (found, size)
-    and found == value
-    and size == escaped(value).size + 1
-
-  unquoted_undoes_escaped(value, rest)
 }
 
 pub proof fn escaping_adds_only_backslashes(value: [u8]) {

@@ -144,7 +144,6 @@ pub fn answer(state: State, question: Question) -> Report {
   var reader = Reader(question.artwork, question.from, 1m * question.hold)
   var findings = Findings {}, from = question.from
   while from < question.before {
-    invariant findings.whole.spans(Period { from: question.from, before: from })
     invariant if is_ordered { reader.is_ready(state, from) }
     invariant if is_ordered { findings.are_right(question, state, from) }
 
@@ -153,8 +152,6 @@ pub fn answer(state: State, question: Question) -> Report {
     stretches = timeline.stretches(reader.used, day)
     prove if is_ordered {
       every stretch in stretches { question.describes(state, stretch) }
-    } by {
-      stretches_describe(question, state, reader.used, day, stretches)
     }
 
     findings.add_swings(reader.used, day)

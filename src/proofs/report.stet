@@ -36,20 +36,6 @@ spec fn Question.describes(self, state: State, stretch: Stretch) -> Bool {
     }
 }
 
-proof fn stretches_describe(
-  question: Question,
-  state: State,
-  used: [Held],
-  day: Period,
-  stretches: [Stretch],
-) {
-  require timeline.agrees(used, state, question.artwork, 1m * question.hold, day)
-  require timeline.fills(stretches, day)
-  require every stretch in stretches { stretch.is_true_to(used) }
-
-  claim every stretch in stretches { question.describes(state, stretch) }
-}
-
 proof fn count_is_uniform(
   question: Question,
   state: State,

@@ -152,6 +152,7 @@ fn expect_no_seen_reading_lost(replay: Str = "") {
 
 // This runs many times, with a crash, a power failure, a full disk or a failed sync at each step.
 test "whatever fails, a reading that was seen is kept, and none is filed twice or skipped" {
+  set_time_limit(120s)
   expect_no_seen_reading_lost()
 }
 
